@@ -1,0 +1,14 @@
+# Notes
+
+## Open questions about the spec
+- **Is a wagon that already matches when a search is saved "newly matching"?** Here it is. A wagon is new to a search until it has been mailed for it, so the first night lists every match.
+- **What if the mail relay takes a mail and never confirms it?** Sending it again might list its wagons twice, and the spec says never. So it isn't sent again, though it may not have arrived.
+- **Is a wagon unusable if it has room for less than a kilogram?** Its tare is then just under the smaller limit, and its payload rounds down to zero. Here it's marked unusable too.
+
+## Rules that must always hold
+1. A wagon's payload is the most whole kilograms that it can carry, and is never over the axle limit or the meter limit, less tare.
+2. No payload is negative. A wagon whose tare is at least the smaller limit has a payload of zero, and is marked unusable on that class.
+3. A search finds exactly the wagons that match it, with the payloads that today's wagons and line classes give.
+4. I'm never mailed the same wagon twice for one search.
+5. Each night I'm mailed every wagon that matches my search and hasn't been mailed for it.
+6. No other shipper sees my searches, changes them or gets their mail.
