@@ -1,0 +1,24 @@
+// The tables. Every statement in the program is checked against them.
+import server/db
+import server/idempotency_sql
+
+pub type Migrations {}
+
+// At startup the server runs any of these that it hasn't run before. To change a table, add a step
+// at the end, and never edit one that has run.
+pub Migrations is db.Schema {
+  steps = [
+    db.app_id("d76ea382c3a43a27"),
+    idempotency_sql.create_table,
+    db.step(
+      "create_shipper",
+      """
+        create table shipper (
+          id bigserial primary key,
+          name text not null,
+          email text not null,
+          token_hash bytea unique)
+        """,
+    ),
+  ]
+}

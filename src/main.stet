@@ -1,0 +1,51 @@
+// Wagon Fleet Search: shippers save searches over wagons by payload, and are mailed new matches.
+// Any number of copies can share the database. NOTES.md has the rules that must always hold.
+
+import cores
+import keys
+import settings
+import system
+import server/config
+import server/db { Db }
+import server/http
+import ./access { Role }
+import ./database
+import ./shippers
+
+fn add_routes(edit router: http.Router<Text>) {
+  shippers.add_routes(edit router)
+  router.health("/healthz", () => true)
+}
+
+// HOSTS lists the names that the server answers to, and DATABASE_URL names the database.
+pub fn main() {
+  system.private_file_modes()
+  host = settings.host("HOST") else "127.0.0.1"
+  port = settings.port("PORT") else 8080
+  admin_token = Keys.get("ADMIN_TOKEN") else fail config.invalid("ADMIN_TOKEN", "it isn't set")
+  if not keys.has_min_size(admin_token, 16) {
+    fail config.invalid("ADMIN_TOKEN", "it's under 16 bytes, so it could be guessed")
+  }
+
+  // Check the settings first, since a migration can't be undone.
+  http_config = http.Config { max_body: 65_536, staff_role: Int(Role.staff) }
+  http_config.validate(host)
+
+  // At this level, a transaction has to lock whatever it relies on. A serializable one that changes
+  // the whole fleet would start again each time that someone saved a wagon.
+  var opened = db.open_from_settings(db.all_read_committed())
+  opened.migrate<database.Migrations>()
+
+  cores.each(config.core_count(port), _ => {
+    with Db = opened {
+      http.serve(
+        host,
+        port,
+        http_config,
+        request => access.sign_in(request, admin_token),
+        http.json_errors,
+        add_routes,
+      )
+    }
+  })
+}
