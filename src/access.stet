@@ -2,7 +2,7 @@
 // functions, and the library adds the owner's condition, so a handler can't forget it.
 
 import keys
-import sql
+import sql { Row }
 import server/auth
 import server/http { Staff }
 import server/tables
@@ -15,13 +15,22 @@ pub type Role = shipper | staff
 // Staff have no row. Shippers' ids start at 1, so this is none of theirs.
 const staff_id: Str = "0"
 
-// The staff's token is a setting.
+data TokenOwner is Row { id: Int }
+
+// The staff's token is a setting. A shipper's is stored, as its hash.
 pub fn sign_in(request: http.SignInRequest, admin_token: keys.Key) -> auth.SignIn<Text> {
   proof = auth.verify_key("ADMIN_TOKEN", request.bearer(), admin_token) catch e {
     return auth.key_unavailable(e)
   }
 
-  auth.by_proof_lookup(proof, _ => :found(copy staff_id, Int(Role.staff)))
+  if proof is not none {
+    return auth.by_proof_lookup(proof, _ => :found(copy staff_id, Int(Role.staff)))
+  }
+
+  auth.by_hash(request.bearer(), hash => {
+    owner = Shippers.whole().find_by_token<TokenOwner>("token_hash", hash) else return :unknown
+    :found("{owner.id}", Int(Role.shipper))
+  })
 }
 
 // ## Shippers

@@ -13,7 +13,7 @@ pub fn with_server(scene: fn()) {
   test_db.run(main.main, database.Migrations.steps, settings: ["ADMIN_TOKEN={admin_token}"], scene)
 }
 
-pub fn with_token(name: Str, token: Str) -> TestClient {
+fn with_token(name: Str, token: Str) -> TestClient {
   as_user(name).with_header("authorization", "Bearer {token}")
 }
 
@@ -21,4 +21,10 @@ pub fn admin() -> TestClient { with_token("admin", admin_token) }
 
 pub fn shipper_json(name: Str, email: Str) -> Text {
   json.object().put("name", name).put("email", email).finish()
+}
+
+// Their mail goes to NAME@example.com.
+pub fn add_shipper(name: Str) -> TestClient {
+  id = admin().post("/shippers", shipper_json(name, "{name}@example.com")).int_at("id")
+  with_token(name, admin().post("/shippers/{id}/token", "").text_at("token"))
 }

@@ -1,24 +1,57 @@
-// Staff keep the shippers' accounts.
+// Staff keep the shippers' accounts, and hand out their tokens.
 import json { Json }
 import smtp
 import sql { Row }
-import server/db { Tx }
+import server/auth
+import server/db { Page, Tx }
 import server/http { Created, Staff }
+import server/owned
 import server/row
 import server/verbs { Verbs }
 import ./access
 
-pub fn add_routes(edit router: http.Router<Text>) { router.change("POST /shippers", add_shipper) }
+pub fn add_routes(edit router: http.Router<Text>) {
+  router.read("GET /shippers", list_shippers)
+  router.change("POST /shippers", add_shipper)
+  router.change("PUT /shippers/:id", change_shipper)
+  router.change("DELETE /shippers/:id", remove_shipper)
+
+  // A token is never stored, so a retry can't be sent the same one. It gets a new one.
+  router.change("POST /shippers/:id/token", replace_token, key: :ignored)
+}
 
 type Name = Text where 1 <= it.char_count() <= 100
 type Email = Text where smtp.Address.parse(it) is not none, "must be an email address"
 
 data Details is Json { name: Name, email: Email }
 data Added is Json, Row { id: Int }
+data Account is Json, Row { id: Int, name: Text, email: Text }
+
+fn list_shippers(staff: Staff<Text>, paging: owned.Wanted<100>) -> Page<Account> {
+  db.page<Account>(access.shippers_for_staff(staff), "id", paging.page())
+}
 
 fn add_shipper(staff: Staff<Text>, edit tx: Tx, new: Details) -> Created<Added> {
   Created(row.required(tx.execute_one<Added>("""
     insert into {access.shippers_for_staff(staff)} (name, email) values ({new.name}, {new.email})
     returning *
     """)))
+}
+
+fn change_shipper(staff: Staff<Text>, edit tx: Tx, id: Int, new: Details) {
+  shippers = access.shippers_for_staff(staff)
+  tx.must_change("update {shippers} set name = {new.name}, email = {new.email} where id = {id}")
+}
+
+fn remove_shipper(staff: Staff<Text>, edit tx: Tx, id: Int) {
+  tx.must_change("delete from {access.shippers_for_staff(staff)} where id = {id}")
+}
+
+// The shipper's last token stops working.
+fn replace_token(staff: Staff<Text>, edit tx: Tx, id: Int) -> http.Response {
+  token = auth.new_token()
+  tx.must_change(
+    "update {access.shippers_for_staff(staff)} set token_hash = {token.hash} where id = {id}"
+  )
+  http.json_with_token(201, "token", token)
 }

@@ -14,3 +14,24 @@ test "staff add a shipper, who needs a real address" {
     }
   })
 }
+
+test "only staff hand out tokens, and a new token ends the last one" {
+  with_server(() => {
+    ann = scenes.add_shipper("ann")
+    expect ann.post("/shippers/1/token", "").status() == 403
+    expect admin().post("/shippers/1/token", "").status() == 201
+    expect ann.post("/shippers/1/token", "").status() == 401
+  })
+}
+
+test "staff change a shipper's address, and remove the shipper" {
+  with_server(() => {
+    ann = scenes.add_shipper("ann")
+    expect admin().put("/shippers/1", shipper_json("ann", "ann@example.org")).status() == 204
+    expect admin().get("/shippers").text_at("items.0.email") == "ann@example.org"
+
+    expect admin().delete("/shippers/1").status() == 204
+    expect admin().delete("/shippers/1").status() == 404
+    expect ann.get("/shippers").status() == 401
+  })
+}
