@@ -45,3 +45,13 @@ Shippers is tables.OfMember {
 pub fn shippers_for_staff(staff: Staff<Text>) -> sql.Writable<Shippers, sql.Everyone> {
   Shippers.whole().for_staff(staff)
 }
+
+// ## The fleet
+// Everyone who's signed in may read it, and only staff may change it.
+
+pub type Wagons {}
+Wagons is tables.Shared { name = "wagon" }
+
+pub fn wagons() -> sql.Rows<Wagons> { Wagons.rows().read_only() }
+
+pub fn wagons_for_staff(_: Staff<Text>) -> sql.Writable<Wagons, sql.Everyone> { Wagons.rows() }

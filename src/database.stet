@@ -20,5 +20,17 @@ pub Migrations is db.Schema {
           token_hash bytea unique)
         """,
     ),
+    db.step(
+      "create_wagon",
+      """
+        create table wagon (
+          number text collate "C" primary key,
+          tare_kg integer not null,
+          axles integer not null,
+          length_mm integer not null,
+          covered boolean not null,
+          depot text not null)
+        """,
+    ),
   ]
 }

@@ -11,9 +11,11 @@ import server/http
 import ./access { Role }
 import ./database
 import ./shippers
+import ./wagons
 
 fn add_routes(edit router: http.Router<Text>) {
   shippers.add_routes(edit router)
+  wagons.add_routes(edit router)
   router.health("/healthz", () => true)
 }
 

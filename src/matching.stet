@@ -1,0 +1,24 @@
+// Runs a filter over the wagons, as SQL. A wagon is shown as the very record that filters test.
+import filters { Filter }
+import sql
+import server/db_query { Query }
+import ./access { Wagons }
+
+fn describe(wagons: sql.Rows<Wagons>) -> db_query.Table {
+  fields: List<db_query.FieldOf<Wagons>> = [
+    db_query.column("number", :text),
+    db_query.column("tare_kg", :int),
+    db_query.column("axles", :int),
+    db_query.column("length_mm", :int),
+    db_query.column("covered", :bool),
+    db_query.column("depot", :text),
+  ]
+
+  db_query.table(wagons, fields, rule: filters.everything(), key: ["number"])
+}
+
+// Those of `wagons` that match, in order of number. Fails with 400 if the filter names a field that
+// wagons don't have, or compares values of different kinds.
+pub fn query(wagons: sql.Rows<Wagons>, filter: Filter) -> Query {
+  db_query.build("wagons", filter, [], _ => describe(wagons))
+}
