@@ -4,7 +4,9 @@
 import keys
 import sql { Row }
 import server/auth
+import server/db { Tx }
 import server/http { Staff }
+import server/row
 import server/tables
 
 // ## Callers
@@ -52,6 +54,26 @@ pub fn shippers_for_staff(staff: Staff<Text>) -> sql.Writable<Shippers, sql.Ever
 pub type Wagons {}
 Wagons is tables.Shared { name = "wagon" }
 
+pub type LineClasses {}
+LineClasses is tables.Shared { name = "line_class" }
+
+data FleetLock is Row { id: Int }
+FleetLock is tables.Shared { name = "fleet_lock" }
+
 pub fn wagons() -> sql.Rows<Wagons> { Wagons.rows().read_only() }
 
-pub fn wagons_for_staff(_: Staff<Text>) -> sql.Writable<Wagons, sql.Everyone> { Wagons.rows() }
+pub fn line_classes() -> sql.Rows<LineClasses> { LineClasses.rows().read_only() }
+
+pub check LockedFleet {
+  pub wagons: sql.Writable<Wagons, sql.Everyone>,
+  pub line_classes: sql.Writable<LineClasses, sql.Everyone>,
+}
+
+// Changes to the fleet take turns. Otherwise a wagon that was saved while a class changed could
+// keep a payload from the old limits.
+pub fn lock_fleet(_: Staff<Text>, edit tx: Tx) -> LockedFleet {
+  from constants
+
+  _ = row.required(tx.find_for_update<FleetLock>(FleetLock.rows(), 1))
+  LockedFleet { wagons: Wagons.rows(), line_classes: LineClasses.rows() }
+}

@@ -32,5 +32,19 @@ pub Migrations is db.Schema {
           depot text not null)
         """,
     ),
+    db.step(
+      "create_line_class",
+      """
+        create table line_class (
+          name text collate "C" primary key,
+          kg_per_axle integer not null,
+          kg_per_meter integer not null);
+        create table fleet_lock (id integer primary key);
+        insert into fleet_lock values (1);
+        alter table wagon
+          add column payload_kg jsonb not null default jsonb_build_object(),
+          add column unusable jsonb not null default jsonb_build_object()
+        """,
+    ),
   ]
 }

@@ -10,12 +10,14 @@ import server/db { Db }
 import server/http
 import ./access { Role }
 import ./database
+import ./line_classes
 import ./shippers
 import ./wagons
 
 fn add_routes(edit router: http.Router<Text>) {
   shippers.add_routes(edit router)
   wagons.add_routes(edit router)
+  line_classes.add_routes(edit router)
   router.health("/healthz", () => true)
 }
 

@@ -1,11 +1,13 @@
 // Runs a filter over the wagons, as SQL. A wagon is shown as the very record that filters test.
 import filters { Filter }
 import sql
+import server/db { Tx }
 import server/db_query { Query }
 import ./access { Wagons }
+import ./fleet { LineClass }
 
-fn describe(wagons: sql.Rows<Wagons>) -> db_query.Table {
-  fields: List<db_query.FieldOf<Wagons>> = [
+fn describe(wagons: sql.Rows<Wagons>, classes: [LineClass]) -> db_query.Table {
+  var fields: List<db_query.FieldOf<Wagons>> = [
     db_query.column("number", :text),
     db_query.column("tare_kg", :int),
     db_query.column("axles", :int),
@@ -14,11 +16,17 @@ fn describe(wagons: sql.Rows<Wagons>) -> db_query.Table {
     db_query.column("depot", :text),
   ]
 
+  for class in classes {
+    fields.push(db_query.json_member("payload_{class.name}", :number, "payload_kg", class.name))
+    fields.push(db_query.json_member("unusable_{class.name}", :bool, "unusable", class.name))
+  }
+
   db_query.table(wagons, fields, rule: filters.everything(), key: ["number"])
 }
 
 // Those of `wagons` that match, in order of number. Fails with 400 if the filter names a field that
 // wagons don't have, or compares values of different kinds.
-pub fn query(wagons: sql.Rows<Wagons>, filter: Filter) -> Query {
-  db_query.build("wagons", filter, [], _ => describe(wagons))
+pub fn query(edit tx: Tx, wagons: sql.Rows<Wagons>, filter: Filter) -> Query {
+  classes = fleet.line_classes(edit tx)
+  db_query.build("wagons", filter, [], _ => describe(wagons, classes))
 }

@@ -2,12 +2,13 @@
 must not panic
 
 import json { Json }
+import sql { Row }
 
 // A weight, a count or a length. No real wagon or line comes near the upper bound.
 pub type Measure = Int where 1 <= it <= 10_000_000
 
 pub data Build { tare_kg: Measure, axles: Measure, length_mm: Measure }
-pub data Limits is Json { kg_per_axle: Measure, kg_per_meter: Measure }
+pub data Limits is Json, Row { kg_per_axle: Measure, kg_per_meter: Measure }
 pub data Payload { kg: Int, is_unusable: Bool }
 
 // Whether the wagon is within both limits with this load. Nothing is rounded here.

@@ -1,6 +1,7 @@
 // Helpers for the tests that run the real server beside an empty database, on a simulated network
 // and clock. That starts on 2027-03-01, just after 09:00 UTC.
 import json
+import sql
 import server/db { Schema }
 import server/scenarios { Reply, TestClient, as_user }
 import server/test_db
@@ -49,4 +50,23 @@ pub fn numbers(page: Reply) -> List<Text> {
 
 pub fn find(filter: Str) -> List<Text> {
   numbers(admin().get("/wagons?filter={filter.percent_encode()}"))
+}
+
+pub fn limits_json(kg_per_axle: Int, kg_per_meter: Int) -> Text {
+  json.object().put("kg_per_axle", kg_per_axle).put("kg_per_meter", kg_per_meter).finish()
+}
+
+// The defaults are C4's limits.
+pub fn put_class(name: Str, kg_per_axle: Int = 20_000, kg_per_meter: Int = 8_000) {
+  expect admin().put("/line-classes/{name}", limits_json(kg_per_axle, kg_per_meter)).status() == 204
+}
+
+// Adds wagons W1 and on straight to the database, with no payloads. Their tares all differ.
+pub fn insert_wagons(count: Int) {
+  with db.Pool = db.new_pool(), db.Db = test_db.of_scene() {
+    _ = db.execute(sql.unchecked("""
+      insert into wagon (number, tare_kg, axles, length_mm, covered, depot)
+      select 'W' || n, 20000 + n, 4, 14040, true, 'Leeds' from generate_series(1, {count}::int) n
+      """))
+  }
 }

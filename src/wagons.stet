@@ -1,36 +1,19 @@
 // Staff keep the wagons' records, and anyone who's signed in may look through them.
 import error
 import filters
-import json { Json }
 import server/db { Tx }
 import server/http { SignedIn, Staff }
 import server/owned
 import server/verbs { Verbs }
 import ./access
+import ./fleet { Number, Wagon }
 import ./matching
-import ./payload { Measure }
 
 pub fn add_routes(edit router: http.Router<Text>) {
   router.query("GET /wagons", list_wagons)
   router.query("GET /wagons/:number", show_wagon)
   router.change("PUT /wagons/:number", put_wagon)
   router.change("DELETE /wagons/:number", remove_wagon)
-}
-
-// There's only one way to spell a number, since it's how a mail knows that it has listed a wagon.
-type Number = Text where 1 <= it.size <= 32 and it.bytes.all(byte => byte is 'A'..='Z' | '0'..='9')
-
-// It goes on one line of a mail.
-type Depot = Text
-  where 1 <= it.char_count() <= 100 and not it.char_list().any(char => char.is_unsafe_to_print()),
-    "must be 1 to 100 printable characters"
-
-data Wagon is Json {
-  tare_kg: Measure,
-  axles: Measure,
-  length_mm: Measure,
-  covered: Bool,
-  depot: Depot,
 }
 
 data Wanted is http.Query { filter: Text? }
@@ -42,12 +25,13 @@ fn list_wagons(
   paging: owned.Wanted<100>,
 ) -> http.Response {
   filter = if wanted.filter is some(text) { filters.parse(text) } else { filters.everything() }
-  page = matching.query(access.wagons(), filter).record_page_in(edit tx, paging.page())
-  http.json(200, page.json(filters.write_json))
+  query = matching.query(edit tx, access.wagons(), filter)
+  http.json(200, query.record_page_in(edit tx, paging.page()).json(filters.write_json))
 }
 
 fn show_wagon(_: SignedIn<Text>, edit tx: Tx, number: Number) -> http.Response {
-  query = matching.query(access.wagons(), filters.compare("number", :equal, :text(number)))
+  filter = filters.compare("number", :equal, :text(number))
+  query = matching.query(edit tx, access.wagons(), filter)
   page = query.record_page_in(edit tx, db.PageRequest { limit: 1 })
   var body = ""
   filters.write_json(error.found(page.items.first()), edit body)
@@ -56,15 +40,9 @@ fn show_wagon(_: SignedIn<Text>, edit tx: Tx, number: Number) -> http.Response {
 
 fn put_wagon(staff: Staff<Text>, edit tx: Tx, number: Str, wagon: Wagon) {
   key = error.check_field("number", Number.of(number), "must be 1 to 32 capitals or digits")
-  tx.execute("""
-    insert into {access.wagons_for_staff(staff)} (number, tare_kg, axles, length_mm, covered, depot)
-    values ({key}, {wagon.tare_kg}, {wagon.axles}, {wagon.length_mm}, {wagon.covered}, {wagon.depot})
-    on conflict (number) do update set
-      tare_kg = excluded.tare_kg, axles = excluded.axles, length_mm = excluded.length_mm,
-      covered = excluded.covered, depot = excluded.depot
-    """)
+  fleet.save_wagon(edit tx, access.lock_fleet(staff, edit tx), key, wagon)
 }
 
 fn remove_wagon(staff: Staff<Text>, edit tx: Tx, number: Number) {
-  tx.must_change("delete from {access.wagons_for_staff(staff)} where number = {number}")
+  fleet.remove_wagon(edit tx, access.lock_fleet(staff, edit tx), number)
 }

@@ -1,0 +1,107 @@
+// Every change to wagons and line classes. A wagon is stored with its payload on each class, so
+// that a search can run in SQL, and a change to either one stores the new payloads in its
+// transaction.
+import error
+import json { Json }
+import sql { Row }
+import server/db { Tx }
+import ./access { LockedFleet }
+import ./payload { Build, Limits, Measure, payload_on }
+
+// There's only one way to spell a number, since it's how a mail knows that it has listed a wagon.
+pub type Number = Text
+  where 1 <= it.size <= 32 and it.bytes.all(byte => byte is 'A'..='Z' | '0'..='9')
+
+// It goes on one line of a mail.
+pub type Depot = Text
+  where 1 <= it.char_count() <= 100 and not it.char_list().any(char => char.is_unsafe_to_print()),
+    "must be 1 to 100 printable characters"
+
+pub data Wagon is Json, Row {
+  tare_kg: Measure,
+  axles: Measure,
+  length_mm: Measure,
+  covered: Bool,
+  depot: Depot,
+}
+
+// It's part of a field's name in filters, as in payload_c4.
+pub type ClassName = Text
+  where 1 <= it.size <= 16 and it.bytes.all(byte => byte is 'a'..='z' | '0'..='9')
+
+pub data LineClass is Row { name: Text, limits: Limits }
+
+// Each class makes every wagon's row larger. The European and British schemes have 22 between them.
+const max_classes = 50
+const wagons_per_batch = 500
+
+pub fn line_classes(edit tx: Tx) -> List<LineClass> {
+  tx.all<LineClass>("select * from {access.line_classes()} order by name")
+}
+
+pub fn save_wagon(edit tx: Tx, fleet: LockedFleet, number: Number, wagon: Wagon) {
+  store(edit tx, fleet, line_classes(edit tx), [Numbered { number, wagon }])
+}
+
+pub fn remove_wagon(edit tx: Tx, fleet: LockedFleet, number: Number) {
+  tx.must_change("delete from {fleet.wagons} where number = {number}")
+}
+
+pub fn save_class(edit tx: Tx, fleet: LockedFleet, name: ClassName, limits: Limits) {
+  tx.execute("""
+    insert into {fleet.line_classes} (name, kg_per_axle, kg_per_meter)
+    values ({name}, {limits.kg_per_axle}, {limits.kg_per_meter})
+    on conflict (name) do update set
+      kg_per_axle = excluded.kg_per_axle, kg_per_meter = excluded.kg_per_meter
+    """)
+  classes = line_classes(edit tx)
+  if classes.size > max_classes { fail error.conflict(code: "too_many_classes") }
+
+  var after = ""
+  loop {
+    batch = tx.all<Numbered>("""
+      select number, tare_kg, axles, length_mm, covered, depot from {fleet.wagons}
+      where number > {after} order by number limit {wagons_per_batch}
+      """)
+    last = batch.last() else break
+    store(edit tx, fleet, classes, batch)
+    after = copy last.number
+  }
+}
+
+data Numbered is Row { number: Text, wagon: Wagon }
+
+// The Maps are by the name of the class.
+data Stored is Row {
+  number: Text,
+  wagon: Wagon,
+  payload_kg: json.AsText<Map<Text, Int>>,
+  unusable: json.AsText<Map<Text, Bool>>,
+}
+
+fn with_payloads(numbered: Numbered, classes: [LineClass]) -> Stored {
+  wagon = numbered.wagon
+  build = Build { tare_kg: wagon.tare_kg, axles: wagon.axles, length_mm: wagon.length_mm }
+  var payload_kg = Map<Text, Int>(), unusable = Map<Text, Bool>()
+  for class in classes {
+    payload = payload_on(build, class.limits)
+    payload_kg[class.name] = payload.kg
+    unusable[class.name] = payload.is_unusable
+  }
+
+  Stored {
+    number: numbered.number,
+    wagon,
+    payload_kg: json.AsText(payload_kg),
+    unusable: json.AsText(unusable),
+  }
+}
+
+fn store(edit tx: Tx, fleet: LockedFleet, classes: [LineClass], wagons: [Numbered]) {
+  _ = tx.insert_all(fleet.wagons, wagons.map(wagon => with_payloads(wagon, classes)), """
+    (number) do update set
+      tare_kg = excluded.tare_kg, axles = excluded.axles, length_mm = excluded.length_mm,
+      covered = excluded.covered, depot = excluded.depot,
+      payload_kg = excluded.payload_kg, unusable = excluded.unusable
+    """)
+}
