@@ -1,13 +1,15 @@
 // Who is calling, and which rows they may reach. A statement takes each table from one of these
 // functions, and the library adds the owner's condition, so a handler can't forget it.
 
+import error
 import keys
 import sql { Row }
-import server/auth
+import server/auth { Owner }
 import server/db { Tx }
-import server/http { Staff }
+import server/http { SignedIn, Staff }
 import server/row
 import server/tables
+import server/verbs
 
 // ## Callers
 
@@ -35,6 +37,18 @@ pub fn sign_in(request: http.SignInRequest, admin_token: keys.Key) -> auth.SignI
   })
 }
 
+// A caller who has an account, and so an address for mail. Staff don't.
+pub check Shipper { pub owner: Owner }
+
+pub Shipper is verbs.Caller<Text> {
+  checks = ["shipper"]
+
+  fn admit(take by: SignedIn<Text>, _given: (), edit _tx: verbs.NoDatabase) -> Shipper {
+    if by.role != Int(Role.shipper) { fail error.forbidden() }
+    Shipper { owner: by.owner() }
+  }
+}
+
 // ## Shippers
 
 pub type Shippers {}
@@ -47,6 +61,19 @@ Shippers is tables.OfMember {
 pub fn shippers_for_staff(staff: Staff<Text>) -> sql.Writable<Shippers, sql.Everyone> {
   Shippers.whole().for_staff(staff)
 }
+
+pub fn own_account(owner: Owner) -> sql.Writable<Shippers> { Shippers.writable(owner) }
+
+// ## Searches
+
+pub type Searches {}
+
+Searches is tables.OfMember {
+  name = "search"
+  member_column = "shipper_id"
+}
+
+pub fn own_searches(owner: Owner) -> sql.Writable<Searches> { Searches.writable(owner) }
 
 // ## The fleet
 // Everyone who's signed in may read it, and only staff may change it.

@@ -46,5 +46,16 @@ pub Migrations is db.Schema {
           add column unusable jsonb not null default jsonb_build_object()
         """,
     ),
+    db.step(
+      "create_search",
+      """
+        create table search (
+          id bigserial primary key,
+          shipper_id bigint not null references shipper on delete cascade,
+          name text not null,
+          filter_text text not null);
+        create index search_by_shipper on search (shipper_id, id)
+        """,
+    ),
   ]
 }

@@ -6,23 +6,19 @@ import json { Json }
 import sql { Row }
 import server/db { Tx }
 import ./access { LockedFleet }
+import ./names { Name }
 import ./payload { Build, Limits, Measure, payload_on }
 
 // There's only one way to spell a number, since it's how a mail knows that it has listed a wagon.
 pub type Number = Text
   where 1 <= it.size <= 32 and it.bytes.all(byte => byte is 'A'..='Z' | '0'..='9')
 
-// It goes on one line of a mail.
-pub type Depot = Text
-  where 1 <= it.char_count() <= 100 and not it.char_list().any(char => char.is_unsafe_to_print()),
-    "must be 1 to 100 printable characters"
-
 pub data Wagon is Json, Row {
   tare_kg: Measure,
   axles: Measure,
   length_mm: Measure,
   covered: Bool,
-  depot: Depot,
+  depot: Name,
 }
 
 // It's part of a field's name in filters, as in payload_c4.

@@ -11,6 +11,7 @@ import server/http
 import ./access { Role }
 import ./database
 import ./line_classes
+import ./searches
 import ./shippers
 import ./wagons
 
@@ -18,6 +19,7 @@ fn add_routes(edit router: http.Router<Text>) {
   shippers.add_routes(edit router)
   wagons.add_routes(edit router)
   line_classes.add_routes(edit router)
+  searches.add_routes(edit router)
   router.health("/healthz", () => true)
 }
 

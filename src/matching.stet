@@ -1,8 +1,8 @@
 // Runs a filter over the wagons, as SQL. A wagon is shown as the very record that filters test.
-import filters { Filter }
+import filters { Filter, Record }
 import sql
-import server/db { Tx }
-import server/db_query { Query }
+import server/db { Page, Tx }
+import server/db_query
 import ./access { Wagons }
 import ./fleet { LineClass }
 
@@ -24,9 +24,23 @@ fn describe(wagons: sql.Rows<Wagons>, classes: [LineClass]) -> db_query.Table {
   db_query.table(wagons, fields, rule: filters.everything(), key: ["number"])
 }
 
-// Those of `wagons` that match, in order of number. Fails with 400 if the filter names a field that
-// wagons don't have, or compares values of different kinds.
-pub fn query(edit tx: Tx, wagons: sql.Rows<Wagons>, filter: Filter) -> Query {
+// A page of those `wagons` that match, in order of number. Fails with 400 if the filter names a
+// field that wagons don't have, or compares values of different kinds.
+pub fn find(
+  edit tx: Tx,
+  wagons: sql.Rows<Wagons>,
+  filter: Filter,
+  wanted: db.PageRequest,
+) -> Page<Record> {
   classes = fleet.line_classes(edit tx)
-  db_query.build("wagons", filter, [], _ => describe(wagons, classes))
+  query = db_query.build("wagons", filter, [], _ => describe(wagons, classes))
+  query.record_page_in(edit tx, wanted)
+}
+
+// Fails with 400 unless the filter can be run. It's tried on no rows, so that the database sees its
+// values too.
+pub fn validate(edit tx: Tx, filter: Str) {
+  _ = find(edit tx, access.wagons().where("false"), filters.parse(filter), db.PageRequest {
+    limit: 1,
+  })
 }

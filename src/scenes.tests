@@ -70,3 +70,11 @@ pub fn insert_wagons(count: Int) {
       """))
   }
 }
+
+pub fn search_json(filter: Str, name: Str = "Grain") -> Text {
+  json.object().put("name", name).put("filter", filter).finish()
+}
+
+pub fn save_search(shipper: TestClient, filter: Str, name: Str = "Grain") -> Int {
+  shipper.post("/searches", search_json(filter, name)).int_at("id")
+}

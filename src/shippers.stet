@@ -9,6 +9,7 @@ import server/owned
 import server/row
 import server/verbs { Verbs }
 import ./access
+import ./names { Name }
 
 pub fn add_routes(edit router: http.Router<Text>) {
   router.read("GET /shippers", list_shippers)
@@ -20,7 +21,6 @@ pub fn add_routes(edit router: http.Router<Text>) {
   router.change("POST /shippers/:id/token", replace_token, key: :ignored)
 }
 
-type Name = Text where 1 <= it.char_count() <= 100
 type Email = Text where smtp.Address.parse(it) is not none, "must be an email address"
 
 data Details is Json { name: Name, email: Email }

@@ -25,14 +25,15 @@ fn list_wagons(
   paging: owned.Wanted<100>,
 ) -> http.Response {
   filter = if wanted.filter is some(text) { filters.parse(text) } else { filters.everything() }
-  query = matching.query(edit tx, access.wagons(), filter)
-  http.json(200, query.record_page_in(edit tx, paging.page()).json(filters.write_json))
+  http.json(
+    200,
+    matching.find(edit tx, access.wagons(), filter, paging.page()).json(filters.write_json),
+  )
 }
 
 fn show_wagon(_: SignedIn<Text>, edit tx: Tx, number: Number) -> http.Response {
   filter = filters.compare("number", :equal, :text(number))
-  query = matching.query(edit tx, access.wagons(), filter)
-  page = query.record_page_in(edit tx, db.PageRequest { limit: 1 })
+  page = matching.find(edit tx, access.wagons(), filter, db.PageRequest { limit: 1 })
   var body = ""
   filters.write_json(error.found(page.items.first()), edit body)
   http.json(200, body)

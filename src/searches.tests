@@ -1,0 +1,93 @@
+import tasks
+import server/access_test { Customer }
+import server/scenarios
+import ./scenes {
+  WagonBody, admin, add_shipper, numbers, put_class, put_wagon, save_search, search_json,
+  with_server,
+}
+
+with scenarios
+
+test "a saved search finds what matches now" {
+  with_server(() => {
+    ann = add_shipper("ann")
+    put_class("c4")
+    put_wagon("W1")
+    put_wagon("W2", WagonBody { tare_kg: 22_001 })
+    put_wagon("W3", WagonBody { covered: false })
+    put_wagon("W4", WagonBody { depot: "York" })
+    id = save_search(ann, "payload_c4 >= 58000 and covered = true and depot = 'Leeds'")
+    expect numbers(ann.get("/searches/{id}/wagons")) == ["W1"]
+
+    put_class("c4", kg_per_axle: 20_001)
+    expect numbers(ann.get("/searches/{id}/wagons")) == ["W1", "W2"]
+
+    expect ann.put("/searches/{id}", search_json("not covered")).status() == 204
+    expect ann.get("/searches").text_at("items.0.filter") == "not covered"
+    expect numbers(ann.get("/searches/{id}/wagons")) == ["W3"]
+
+    expect ann.delete("/searches/{id}").status() == 204
+    expect ann.get("/searches/{id}/wagons").status() == 404
+  })
+}
+
+test "a search that can't be run isn't saved" {
+  with_server(() => {
+    ann = add_shipper("ann")
+    put_class("c4")
+    id = save_search(ann, "covered")
+    bad_filters = [
+      " ",
+      "payload_c4 >=",
+      "payload_d4 > 0",
+      "payload_c4 = 'heavy'",
+      "depot = $me",
+      "depot = '\u{0}'",
+      "shipper.email contains 'a'",
+      "(".repeat(1_900) + "covered" + ")".repeat(1_900),
+    ]
+
+    for filter in bad_filters {
+      expect ann.post("/searches", search_json(filter)).status() == 400
+      expect ann.put("/searches/{id}", search_json(filter)).status() == 400
+    }
+
+    expect ann.get("/searches").json_at("items") == `[{"id":1,"name":"Grain","filter":"covered"}]`
+  })
+}
+
+test "a search is its shipper's alone" {
+  with_server(() => {
+    (ann, bo) = (add_shipper("ann"), add_shipper("bo"))
+    id = save_search(ann, "covered")
+    expect bo.get("/searches").int_at("items.size") == 0
+    expect bo.get("/searches/{id}/wagons").status() == 404
+    expect bo.put("/searches/{id}", search_json("true")).status() == 404
+    expect bo.delete("/searches/{id}").status() == 404
+    expect admin().post("/searches", search_json("true")).status() == 403
+  })
+}
+
+test "two searches that are saved at once can't both be a shipper's 200th" {
+  with_server(() => {
+    ann = add_shipper("ann")
+    for _ in 0..199 { _ = save_search(ann, "covered") }
+    statuses = tasks.map_index(2, _ => ann.post("/searches", search_json("covered")).status())
+    expect statuses.sorted() == [201, 409]
+  })
+}
+
+fn set_up_shipper(name: Str) -> Customer {
+  shipper = add_shipper(name)
+  put_class("c4")
+  put_wagon("W1")
+  for _ in 0..2 { _ = save_search(shipper, "depot != '{name}'", name) }
+  _ = shipper.get("/searches?after={shipper.get("/searches?limit=1").text_at("next")}")
+  Customer { people: [shipper], staff: [admin()], staff_only: ["/shippers/*"] }
+}
+
+// This finds each route by itself, including any that's added later.
+test "each route keeps shippers apart" {
+  set_time_limit(5m)
+  access_test.run(with_server, set_up_shipper, [:shared("/wagons/*"), :shared("/line-classes/*")])
+}
