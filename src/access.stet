@@ -7,6 +7,7 @@ import sql { Row }
 import server/auth { Owner }
 import server/db { Tx }
 import server/http { SignedIn, Staff }
+import server/owned
 import server/row
 import server/tables
 import server/verbs
@@ -74,6 +75,37 @@ Searches is tables.OfMember {
 }
 
 pub fn own_searches(owner: Owner) -> sql.Writable<Searches> { Searches.writable(owner) }
+
+// Everyone's, with no caller. package.stet lets only nightly.stet call this.
+pub fn searches_for_job() -> owned.Due<Searches, auth.MemberMarker> {
+  Searches.whole().due_when("true")
+}
+
+// ## Mail
+
+pub type Mails {}
+
+Mails is tables.OfParent {
+  name = "mail"
+  Parent = Searches
+  parent_column = "search_id"
+}
+
+pub type MailedWagons {}
+
+MailedWagons is tables.OfParent {
+  name = "mailed_wagon"
+  Parent = Searches
+  parent_column = "search_id"
+}
+
+pub fn own_mails(owner: Owner, search_id: Int) -> sql.Writable<Mails> {
+  Mails.under(Searches.as_parents(owner)).writable().under_parent(search_id)
+}
+
+pub fn own_mailed_wagons(owner: Owner, search_id: Int) -> sql.Writable<MailedWagons> {
+  MailedWagons.under(Searches.as_parents(owner)).writable().under_parent(search_id)
+}
 
 // ## The fleet
 // Everyone who's signed in may read it, and only staff may change it.

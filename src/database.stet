@@ -1,6 +1,7 @@
 // The tables. Every statement in the program is checked against them.
 import server/db
 import server/idempotency_sql
+import server/jobs_sql
 
 pub type Migrations {}
 
@@ -55,6 +56,31 @@ pub Migrations is db.Schema {
           name text not null,
           filter_text text not null);
         create index search_by_shipper on search (shipper_id, id)
+        """,
+    ),
+    jobs_sql.create_calls_table,
+
+    // mailed_wagon has no foreign key to wagon, since one that's removed and added again has still
+    // been mailed.
+    db.step(
+      "create_mail",
+      """
+        alter table search add column due_at timestamptz not null default now();
+        create index search_by_due_at on search (due_at, id);
+        create table mail (
+          id uuid primary key default gen_random_uuid(),
+          search_id bigint not null references search on delete cascade,
+          status text not null,
+          written_at timestamptz not null default now(),
+          unique (search_id, id));
+        create index mail_by_search on mail (search_id, written_at, id);
+        create table mailed_wagon (
+          search_id bigint not null references search on delete cascade,
+          wagon_number text collate "C" not null,
+          mail_id uuid not null,
+          foreign key (search_id, mail_id) references mail (search_id, id) on delete cascade,
+          constraint mailed_once primary key (search_id, wagon_number));
+        create index mailed_wagon_by_mail on mailed_wagon (search_id, mail_id)
         """,
     ),
   ]

@@ -2,6 +2,7 @@
 import error
 import filters
 import json { Json }
+import settings
 import sql { Row }
 import server/db { Page, Tx }
 import server/http { Created }
@@ -11,6 +12,7 @@ import server/verbs { Verbs }
 import ./access { Shipper }
 import ./matching
 import ./names { Name }
+import ./nights { Nights }
 
 pub fn add_routes(edit router: http.Router<Text>) {
   router.query("GET /searches", list_searches)
@@ -44,13 +46,11 @@ fn add_search(me: Shipper, edit tx: Tx, new: Details) -> Created<Added> {
     fail error.conflict(code: "too_many_searches")
   }
 
-  Created(
-    row.required(
-      tx.execute_one<Added>(
-        "insert into {searches} (name, filter_text) values ({new.name}, {new.filter}) returning *"
-      )
-    )
-  )
+  due_at = settings.Given<Nights>.get().next_after(Clock.now())
+  Created(row.required(tx.execute_one<Added>("""
+    insert into {searches} (name, filter_text, due_at)
+    values ({new.name}, {new.filter}, {due_at}) returning *
+    """)))
 }
 
 // Someone else's search gets 404, as if it didn't exist.

@@ -1,0 +1,59 @@
+// The record of which wagons each search has been mailed. A wagon is recorded before its mail goes
+// out, under a key that refuses a second one, and is forgotten only if that mail surely didn't go.
+import sql { Row }
+import uuid { Uuid }
+import server/auth { Owner }
+import server/db { Tx }
+import server/row
+import ./access { Wagons }
+
+// A draft surely hasn't been sent. An unconfirmed mail may have been.
+pub type Status = draft | unconfirmed | sent
+pub Status is Row
+
+pub data MailRef { search_id: Int, id: Uuid }
+
+pub fn wagons_not_mailed(owner: Owner, search_id: Int) -> sql.Rows<Wagons> {
+  mailed = access.own_mailed_wagons(owner, search_id)
+  access.wagons()
+    .where("not exists (select 1 from {mailed} where mailed_wagon.wagon_number = wagon.number)")
+}
+
+data Listed is Row { wagon_number: Text, mail_id: Uuid }
+
+pub fn add_draft(edit tx: Tx, owner: Owner, search_id: Int, numbers: [Text]) -> MailRef {
+  id = row.required(
+    tx.execute_one<Uuid>(
+      "insert into {access.own_mails(owner, search_id)} (status) values ({Status.draft}) returning id"
+    )
+  )
+  listed = numbers.map(number => Listed { wagon_number: number, mail_id: id })
+  _ = tx.insert_all(access.own_mailed_wagons(owner, search_id), listed)
+  MailRef { search_id, id }
+}
+
+// Frees the wagons of any try that was cut short. If that try is still running, it can't send now.
+pub fn forget_drafts(edit tx: Tx, owner: Owner, search_id: Int) {
+  tx.execute("delete from {access.own_mails(owner, search_id)} where status = {Status.draft}")
+}
+
+// Returns whether the mail may go. It mayn't if its draft, its search or its shipper is gone.
+pub fn commit_to_sending(owner: Owner, mail: MailRef) -> Bool {
+  db.transaction(
+    tx => tx.execute_and_count("""
+      update {access.own_mails(owner, mail.search_id)} set status = {Status.unconfirmed}
+      where id = {mail.id} and status = {Status.draft}
+      """)
+      == 1
+  )
+}
+
+pub fn confirm(edit tx: Tx, owner: Owner, mail: MailRef) {
+  mails = access.own_mails(owner, mail.search_id)
+  tx.execute("update {mails} set status = {Status.sent} where id = {mail.id}")
+}
+
+// Its wagons are new to the search again.
+pub fn forget(edit tx: Tx, owner: Owner, mail: MailRef) {
+  tx.execute("delete from {access.own_mails(owner, mail.search_id)} where id = {mail.id}")
+}

@@ -1,0 +1,128 @@
+// Runs each search when it's due, and mails its shipper the wagons that are new to it. Each run is
+// `write_draft`, `send` and `settle`, and no two runs of one search overlap.
+import error
+import filters
+import settings
+import smtp
+import sql { Row }
+import server/auth { Owner }
+import server/db { Tx }
+import server/jobs
+import server/jobs_sql
+import server/mail
+import server/row
+import ./access
+import ./letter { Letter }
+import ./mailed { MailRef }
+import ./matching
+import ./nights { Nights }
+
+pub type Post { pub relay: mail.Relay, pub sender: smtp.Address }
+
+const wagons_per_mail = 1_000
+const retry_wait = 15m
+
+pub fn run(post: Post) {
+  jobs_sql.run_due_as_owner(
+    "searches",
+    () => access.searches_for_job(),
+    "due_at",
+    once_per: "due_at",
+    write_draft,
+    (owner, job) => send(post, owner, job.value),
+    settle,
+    jobs.Options { max_concurrent: 4, try_timeout: mail.try_timeout },
+    pace: :one_peer,
+  )
+}
+
+data Search is Row { id: Int, name: Text, filter_text: Text, due_at: Moment }
+data Draft { mail: MailRef, email: Text, letter: Letter, has_more: Bool }
+
+// Records the wagons of the next mail, if there are any.
+fn write_draft(owner: Owner, edit tx: Tx, search: Search, _was_cut_short: Bool) -> Draft? {
+  mailed.forget_drafts(edit tx, owner, search.id)
+  filter = filters.parse(search.filter_text)
+  wanted = db.PageRequest { limit: wagons_per_mail }
+  page = matching.find(edit tx, mailed.wagons_not_mailed(owner, search.id), filter, wanted)
+  if page.items.is_empty() {
+    run_again_at(edit tx, owner, search, next_night(search))
+    return none
+  }
+
+  Draft {
+    mail: mailed.add_draft(edit tx, owner, search.id, page.items.map(letter.number_of)),
+    email: row.required(tx.one<Text>("select email from {access.own_account(owner)}")),
+    letter: letter.write(search.name, filter, page.items),
+    has_more: page.next is not none,
+  }
+}
+
+type Outcome = accepted | maybe_sent | deferred | refused
+data Attempt { mail: MailRef, outcome: Outcome, has_more: Bool }
+
+fn send(post: Post, owner: Owner, draft: Draft) -> Attempt {
+  address = smtp.Address.parse(draft.email) else panic("an address is checked before it's saved")
+  message = smtp.Mail {
+    sender: smtp.Mailbox { name: "Wagon Fleet Search", address: post.sender },
+    to: [smtp.Mailbox { name: "", address }],
+    subject: draft.letter.subject,
+    text: draft.letter.text,
+  }
+
+  // The relay can't deliver the mail until this closure has returned true.
+  var is_draft = true
+  verdict = mail.try_send_smtp_if(post.relay, "{draft.mail.id}", message, () => {
+    is_draft = false
+    mailed.commit_to_sending(owner, draft.mail)
+  })
+
+  // Failing slows every search down until the relay is back. The next run forgets the draft.
+  if is_draft and verdict is :busy(reason) { fail copy reason }
+
+  Attempt { mail: draft.mail, outcome: outcome_of(verdict), has_more: draft.has_more }
+}
+
+fn outcome_of(verdict: error.Verdict<Text>) -> Outcome {
+  match verdict {
+    :done(_) => :accepted
+    :outcome_unknown(_) => :maybe_sent
+    :retry(_) | :busy(_) => :deferred
+    :give_up(_, _) => :refused
+  }
+}
+
+fn settle(owner: Owner, edit tx: Tx, found: Search?, attempt: Attempt) {
+  // A mail that may have arrived is never forgotten, and one that surely didn't always is.
+  claim if attempt.outcome is :accepted | :maybe_sent { mailed.forget never called }
+  claim if succeeds and found is not none and attempt.outcome is :deferred | :refused {
+    mailed.forget(mail: attempt.mail) returned _
+  }
+
+  search = found else return
+  match attempt.outcome {
+    :accepted => mailed.confirm(edit tx, owner, attempt.mail)
+    :maybe_sent => {}
+    :deferred | :refused => mailed.forget(edit tx, owner, attempt.mail)
+  }
+
+  if attempt.outcome != :accepted {
+    tx.log_after_commit("the mail for search {search.id} ended as {attempt.outcome}")
+  }
+
+  run_again_at(edit tx, owner, search, match attempt.outcome {
+    :accepted if attempt.has_more => now(search)
+    :maybe_sent if attempt.has_more => now(search) + retry_wait
+    :deferred => now(search) + retry_wait
+    :accepted | :maybe_sent | :refused => next_night(search)
+  })
+}
+
+// The database found the search due by its own clock, which may be ahead of this server's.
+fn now(search: Search) -> Moment { max(Clock.now(), search.due_at + 1ms) }
+
+fn next_night(search: Search) -> Moment { settings.Given<Nights>.get().next_after(now(search)) }
+
+fn run_again_at(edit tx: Tx, owner: Owner, search: Search, due_at: Moment) {
+  tx.must_change("update {access.own_searches(owner)} set due_at = {due_at} where id = {search.id}")
+}

@@ -1,0 +1,107 @@
+import server/scenarios { Checkpoint, checkpoint, day, move_clock, wait }
+import ./scenes {
+  WagonBody, add_shipper, admin, put_class, put_wagon, save_search, search_json, with_server,
+}
+
+with scenarios
+
+// The wagons in each mail that a shipper has had.
+fn mails_to(name: Str, since: Checkpoint) -> List<List<Text>> {
+  since.outgoing_calls("MAIL {name}@example.com").map(call => {
+    call.body.lines().filter(line => line.contains(": ")).map(line => copy line.cut(':').0)
+  })
+}
+
+// Lets a day pass, and returns what Ann was mailed.
+fn next_mails() -> List<List<Text>> {
+  since = checkpoint()
+  move_clock(day)
+  wait(5s)
+  mails_to("ann", since)
+}
+
+test "the mail comes at 02:00, to the search's shipper alone" {
+  with_server(() => {
+    (ann, _) = (add_shipper("ann"), add_shipper("bo"))
+    put_class("c4")
+    put_wagon("W1")
+    put_wagon("W2", WagonBody { tare_kg: 22_001 })
+    _ = save_search(ann, "payload_c4 >= 58000 and covered = true and depot = 'Leeds'")
+
+    since = checkpoint()
+    move_clock(16h + 59m)
+    wait(5s)
+    expect since.outgoing_calls("MAIL").is_empty()
+
+    move_clock(1m)
+    wait(5s)
+    expect mails_to("ann", since) == [["W1"]]
+    expect since.outgoing_calls("MAIL").size == 1
+    call = since.outgoing_calls("MAIL")[0]
+    expect call.header("subject") == "1 new wagon for Grain"
+    expect call.body.lines().has("W1: Leeds, covered, 58000 kg on c4")
+  })
+}
+
+test "each night's mail has only the wagons that haven't been mailed" {
+  with_server(() => {
+    put_class("c4")
+    put_wagon("W1")
+    put_wagon("W2", WagonBody { tare_kg: 23_000 })
+    _ = save_search(add_shipper("ann"), "payload_c4 >= 58000")
+    expect next_mails() == [["W1"]]
+    expect next_mails().is_empty()
+
+    put_wagon("W0")
+    put_class("c4", kg_per_axle: 20_250)
+    expect next_mails() == [["W0", "W2"]]
+  })
+}
+
+test "a wagon that leaves and comes back isn't mailed again, except for another search" {
+  with_server(() => {
+    ann = add_shipper("ann")
+    put_wagon("W1")
+    put_wagon("W2")
+    id = save_search(ann, "depot = 'Leeds'")
+    expect next_mails() == [["W1", "W2"]]
+
+    put_wagon("W1", WagonBody { depot: "York" })
+    expect admin().delete("/wagons/W2").status() == 204
+    expect next_mails().is_empty()
+
+    for number in ["W1", "W2", "W3"] { put_wagon(number) }
+    expect ann.put("/searches/{id}", search_json("covered")).status() == 204
+    expect next_mails() == [["W3"]]
+
+    _ = save_search(ann, "covered")
+    expect next_mails() == [["W1", "W2", "W3"]]
+  })
+}
+
+test "mail stops when a search or its shipper is removed" {
+  with_server(() => {
+    ann = add_shipper("ann")
+    ids = [save_search(ann, "covered"), save_search(ann, "true")]
+    put_wagon("W1")
+    expect next_mails() == [["W1"], ["W1"]]
+
+    put_wagon("W2")
+    expect ann.delete("/searches/{ids[0]}").status() == 204
+    expect next_mails() == [["W2"]]
+
+    put_wagon("W3")
+    expect admin().delete("/shippers/1").status() == 204
+    expect next_mails().is_empty()
+  })
+}
+
+test "wagons that don't fit in one mail follow in another that night" {
+  with_server(() => {
+    scenes.insert_wagons(1_001)
+    _ = save_search(add_shipper("ann"), "covered")
+    mails = next_mails()
+    expect mails.map(numbers => numbers.size) == [1_000, 1]
+    expect Set.of(mails[0] + mails[1]).size == 1_001
+  })
+}
