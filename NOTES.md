@@ -2,7 +2,7 @@
 
 ## Open questions about the spec
 - **Is a wagon that already matches when a search is saved "newly matching"?** Here it is. A wagon is new to a search until it has been mailed for it, so the first night lists every match.
-- **What if the mail relay takes a mail and never confirms it?** Sending it again might list its wagons twice, and the spec says never. So it isn't sent again, though it may not have arrived.
+- **What if the mail relay takes a mail and never confirms it?** Sending it again might list its wagons twice, and the spec says never. So it isn't sent again, though it may not have arrived. The search's list of mails shows it as `unconfirmed`, with its wagons.
 - **Is a wagon unusable if it has room for less than a kilogram?** Its tare is then just under the smaller limit, and its payload rounds down to zero. Here it's marked unusable too.
 
 ## Rules that must always hold

@@ -1,15 +1,16 @@
 // The record of which wagons each search has been mailed. A wagon is recorded before its mail goes
 // out, under a key that refuses a second one, and is forgotten only if that mail surely didn't go.
+import json { Json }
 import sql { Row }
 import uuid { Uuid }
 import server/auth { Owner }
-import server/db { Tx }
+import server/db { Page, Tx }
 import server/row
 import ./access { Wagons }
 
 // A draft surely hasn't been sent. An unconfirmed mail may have been.
 pub type Status = draft | unconfirmed | sent
-pub Status is Row
+pub Status is Json, Row
 
 pub data MailRef { search_id: Int, id: Uuid }
 
@@ -56,4 +57,19 @@ pub fn confirm(edit tx: Tx, owner: Owner, mail: MailRef) {
 // Its wagons are new to the search again.
 pub fn forget(edit tx: Tx, owner: Owner, mail: MailRef) {
   tx.execute("delete from {access.own_mails(owner, mail.search_id)} where id = {mail.id}")
+}
+
+pub data Entry is Json, Row { id: Uuid, written_at: Moment, status: Status, wagons: List<Text> }
+
+// The search's mails, newest first. It's where a shipper finds the wagons of one that never came.
+pub fn history(edit tx: Tx, owner: Owner, search_id: Int, wanted: db.PageRequest) -> Page<Entry> {
+  entries: sql.Rows<Entry> = """
+    select mail.id, mail.written_at, mail.status,
+      array(
+        select mailed_wagon.wagon_number from {access.own_mailed_wagons(owner, search_id)}
+        where mailed_wagon.mail_id = mail.id order by mailed_wagon.wagon_number
+      ) as wagons
+    from {access.own_mails(owner, search_id)} where mail.status <> {Status.draft}
+    """
+  tx.page<Entry>(entries, "written_at desc, id desc", wanted)
 }

@@ -105,3 +105,20 @@ test "wagons that don't fit in one mail follow in another that night" {
     expect Set.of(mails[0] + mails[1]).size == 1_001
   })
 }
+
+test "a search lists its mails, newest first" {
+  with_server(() => {
+    ann = add_shipper("ann")
+    id = save_search(ann, "covered")
+    for numbers in [["W2", "W1"], ["W3", "W1"]] {
+      for number in numbers { put_wagon(number) }
+      _ = next_mails()
+    }
+
+    newest = ann.get("/searches/{id}/mails?limit=1")
+    expect newest.json_at("items.0.wagons") == `["W3"]`
+    expect newest.text_at("items.0.status") == "sent"
+    older = ann.get("/searches/{id}/mails?after={newest.text_at("next")}")
+    expect older.json_at("items.0.wagons") == `["W1","W2"]`
+  })
+}

@@ -10,6 +10,7 @@ import server/owned
 import server/row
 import server/verbs { Verbs }
 import ./access { Shipper }
+import ./mailed
 import ./matching
 import ./names { Name }
 import ./nights { Nights }
@@ -21,6 +22,7 @@ pub fn add_routes(edit router: http.Router<Text>) {
   router.change("PUT /searches/:id", change_search)
   router.change("DELETE /searches/:id", remove_search)
   router.query("GET /searches/:id/wagons", list_results)
+  router.query("GET /searches/:id/mails", list_mails)
 }
 
 const max_searches_each = 200
@@ -74,4 +76,8 @@ fn list_results(me: Shipper, edit tx: Tx, id: Int, paging: owned.Wanted<100>) ->
   filter = filters.parse(show_search(me, edit tx, id).filter)
   page = matching.find(edit tx, access.wagons(), filter, paging.page())
   http.json(200, page.json(filters.write_json))
+}
+
+fn list_mails(me: Shipper, edit tx: Tx, id: Int, paging: owned.Wanted<20>) -> Page<mailed.Entry> {
+  mailed.history(edit tx, me.owner, show_search(me, edit tx, id).id, paging.page())
 }

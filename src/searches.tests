@@ -1,6 +1,6 @@
 import tasks
 import server/access_test { Customer }
-import server/scenarios
+import server/scenarios { day, move_clock, wait }
 import ./scenes {
   WagonBody, admin, add_shipper, numbers, put_class, put_wagon, save_search, search_json,
   with_server,
@@ -62,6 +62,7 @@ test "a search is its shipper's alone" {
     id = save_search(ann, "covered")
     expect bo.get("/searches").int_at("items.size") == 0
     expect bo.get("/searches/{id}/wagons").status() == 404
+    expect bo.get("/searches/{id}/mails").status() == 404
     expect bo.put("/searches/{id}", search_json("true")).status() == 404
     expect bo.delete("/searches/{id}").status() == 404
     expect admin().post("/searches", search_json("true")).status() == 403
@@ -82,6 +83,8 @@ fn set_up_shipper(name: Str) -> Customer {
   put_class("c4")
   put_wagon("W1")
   for _ in 0..2 { _ = save_search(shipper, "depot != '{name}'", name) }
+  move_clock(day)  // so that each search has a mail
+  wait(2s)
   _ = shipper.get("/searches?after={shipper.get("/searches?limit=1").text_at("next")}")
   Customer { people: [shipper], staff: [admin()], staff_only: ["/shippers/*"] }
 }
