@@ -1,4 +1,8 @@
-import server/scenarios { Checkpoint, checkpoint, day, move_clock, wait }
+import server/db
+import server/scenarios {
+  Checkpoint, TestClient, becomes_true, checkpoint, day, kill, move_clock, set_peer, start, wait,
+}
+import server/test_db
 import ./scenes {
   WagonBody, add_shipper, admin, put_class, put_wagon, save_search, search_json, with_server,
 }
@@ -120,5 +124,121 @@ test "a search lists its mails, newest first" {
     expect newest.text_at("items.0.status") == "sent"
     older = ann.get("/searches/{id}/mails?after={newest.text_at("next")}")
     expect older.json_at("items.0.wagons") == `["W1","W2"]`
+  })
+}
+
+// Ann has a search that W1 and W2 are new to.
+fn set_up_ann() -> TestClient {
+  ann = add_shipper("ann")
+  put_wagon("W1")
+  put_wagon("W2")
+  _ = save_search(ann, "covered")
+  ann
+}
+
+fn statuses(shipper: TestClient) -> List<Text> {
+  page = shipper.get("/searches/1/mails")
+  List.filled_by(page.int_at("items.size"), at => page.text_at("items.{at}.status"))
+}
+
+test "a mail waits for a relay that's down" {
+  with_server(() => {
+    ann = set_up_ann()
+    set_peer("smtp", :down)
+    expect next_mails().is_empty() and statuses(ann).is_empty()
+
+    since = checkpoint()
+    set_peer("smtp", :ok)
+    expect becomes_true(15m, () => statuses(ann) == ["sent"])
+    expect mails_to("ann", since) == [["W1", "W2"]]
+  })
+}
+
+test "a mail that the relay defers is sent that night" {
+  with_server(() => {
+    ann = set_up_ann()
+    set_peer("smtp", :status(451))
+    _ = next_mails()
+    expect statuses(ann).is_empty()
+
+    since = checkpoint()
+    set_peer("smtp", :ok)
+    move_clock(15m)
+    wait(5s)
+    expect mails_to("ann", since) == [["W1", "W2"]]
+  })
+}
+
+test "the wagons of a mail that the relay refuses are sent the next night" {
+  with_server(() => {
+    ann = set_up_ann()
+    set_peer("smtp", :status(550))
+    _ = next_mails()
+    set_peer("smtp", :ok)
+    move_clock(1h)
+    wait(5s)
+    expect statuses(ann).is_empty()
+    expect next_mails() == [["W1", "W2"]]
+  })
+}
+
+test "a mail that the relay takes and doesn't confirm isn't sent again" {
+  with_server(() => {
+    ann = set_up_ann()
+    set_peer("smtp", :drop)
+    expect next_mails() == [["W1", "W2"]]
+    expect statuses(ann) == ["unconfirmed"]
+
+    set_peer("smtp", :ok)
+    put_wagon("W3")
+    expect next_mails() == [["W3"]]
+  })
+}
+
+test "a night that the server missed is made up for" {
+  with_server(() => {
+    _ = set_up_ann()
+    since = checkpoint()
+    kill()
+    wait(day * 3)
+    start([])
+    wait(5s)
+    expect mails_to("ann", since) == [["W1", "W2"]]
+  })
+}
+
+test "whatever fails, no wagon is mailed twice, and none is lost without a trace" {
+  set_time_limit(5m)
+  with_server(() => {
+    ann = set_up_ann()
+    since = checkpoint()
+    simulate(() => {
+      move_clock(day)
+      wait(3s)
+    })
+
+    put_wagon("W3")
+    move_clock(day)
+    expect becomes_true(20m, () => mails_to("ann", since).any(numbers => numbers.has("W3")))
+
+    // A wagon may only be missing if its mail is listed as unconfirmed.
+    mailed = mails_to("ann", since).flat_map(numbers => copy numbers)
+    if mailed != ["W1", "W2", "W3"] {
+      expect mailed == ["W3"]
+      history = ann.get("/searches/1/mails")
+      expect history.text_at("items.1.status") == "unconfirmed"
+      expect history.json_at("items.1.wagons") == `["W1","W2"]`
+    }
+  })
+}
+
+test "the database refuses to record a wagon twice for one search" {
+  with_server(() => {
+    _ = set_up_ann()
+    _ = next_mails()
+    with db.Pool = db.new_pool(), db.Db = test_db.of_scene() {
+      again: sql.Statement = sql.unchecked("insert into mailed_wagon select * from mailed_wagon")
+      expect db.execute(again) fails error.Error { status: 409, .. }
+    }
   })
 }
