@@ -1,6 +1,7 @@
 import server/db
 import server/scenarios {
-  Checkpoint, TestClient, becomes_true, checkpoint, day, kill, move_clock, set_peer, start, wait,
+  Checkpoint, TestClient, becomes_true, checkpoint, day, kill, mail_relay_address, move_clock,
+  set_peer, start, wait,
 }
 import server/test_db
 import ./scenes {
@@ -240,5 +241,18 @@ test "the database refuses to record a wagon twice for one search" {
       again: sql.Statement = sql.unchecked("insert into mailed_wagon select * from mailed_wagon")
       expect db.execute(again) fails error.Error { status: 409, .. }
     }
+  })
+}
+
+test "the operator chooses the time, and gives the relay a login" {
+  with_server(() => {
+    relay = mail_relay_address("smtp")
+    kill()
+    start(["MAIL_AT=09:30", "SMTP_LOGIN=wagons:secret@{relay.cut(':').0}"])
+    _ = set_up_ann()
+    since = checkpoint()
+    move_clock(30m)
+    wait(5s)
+    expect mails_to("ann", since) == [["W1", "W2"]]
   })
 }
