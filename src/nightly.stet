@@ -37,16 +37,19 @@ pub fn run(post: Post) {
 }
 
 data Search is Row { id: Int, name: Text, filter_text: Text, due_at: Moment }
-data Draft { mail: MailRef, email: Text, letter: Letter, has_more: Bool }
+data Draft { mail: MailRef, email: Text, letter: Letter, has_more: Bool, next_night: Moment }
 
 // Records the wagons of the next mail, if there are any.
 fn write_draft(owner: Owner, edit tx: Tx, search: Search, _was_cut_short: Bool) -> Draft? {
+  // This counts from before the wagons are read, so that a run that ends late skips no night.
+  next_night = settings.Given<Nights>.get().next_after(now(search))
+
   mailed.forget_drafts(edit tx, owner, search.id)
   filter = filters.parse(search.filter_text)
   wanted = db.PageRequest { limit: wagons_per_mail }
   page = matching.find(edit tx, mailed.wagons_not_mailed(owner, search.id), filter, wanted)
   if page.items.is_empty() {
-    run_again_at(edit tx, owner, search, next_night(search))
+    run_again_at(edit tx, owner, search, next_night)
     return none
   }
 
@@ -55,11 +58,12 @@ fn write_draft(owner: Owner, edit tx: Tx, search: Search, _was_cut_short: Bool) 
     email: row.required(tx.one<Text>("select email from {access.own_account(owner)}")),
     letter: letter.write(search.name, filter, page.items),
     has_more: page.next is not none,
+    next_night,
   }
 }
 
 type Outcome = accepted | maybe_sent | deferred | refused
-data Attempt { mail: MailRef, outcome: Outcome, has_more: Bool }
+data Attempt { mail: MailRef, outcome: Outcome, has_more: Bool, next_night: Moment }
 
 fn send(post: Post, owner: Owner, draft: Draft) -> Attempt {
   address = smtp.Address.parse(draft.email) else panic("an address is checked before it's saved")
@@ -80,7 +84,12 @@ fn send(post: Post, owner: Owner, draft: Draft) -> Attempt {
   // Failing slows every search down until the relay is back. The next run forgets the draft.
   if is_draft and verdict is :busy(reason) { fail copy reason }
 
-  Attempt { mail: draft.mail, outcome: outcome_of(verdict), has_more: draft.has_more }
+  Attempt {
+    mail: draft.mail,
+    outcome: outcome_of(verdict),
+    has_more: draft.has_more,
+    next_night: draft.next_night,
+  }
 }
 
 fn outcome_of(verdict: error.Verdict<Text>) -> Outcome {
@@ -114,14 +123,12 @@ fn settle(owner: Owner, edit tx: Tx, found: Search?, attempt: Attempt) {
     :accepted if attempt.has_more => now(search)
     :maybe_sent if attempt.has_more => now(search) + retry_wait
     :deferred => now(search) + retry_wait
-    :accepted | :maybe_sent | :refused => next_night(search)
+    :accepted | :maybe_sent | :refused => attempt.next_night
   })
 }
 
 // The database found the search due by its own clock, which may be ahead of this server's.
 fn now(search: Search) -> Moment { max(Clock.now(), search.due_at + 1ms) }
-
-fn next_night(search: Search) -> Moment { settings.Given<Nights>.get().next_after(now(search)) }
 
 fn run_again_at(edit tx: Tx, owner: Owner, search: Search, due_at: Moment) {
   tx.must_change("update {access.own_searches(owner)} set due_at = {due_at} where id = {search.id}")

@@ -208,6 +208,21 @@ test "a night that the server missed is made up for" {
   })
 }
 
+test "a run that's still going when the next night comes doesn't skip that night" {
+  with_server(() => {
+    _ = set_up_ann()
+    since = checkpoint()
+    set_peer("smtp", :slow(10s))
+
+    // The first night's run begins just before the second's time.
+    move_clock(day + 16h + 59m + 52s)
+    wait(3s)
+    put_wagon("W3")
+    wait(30s)
+    expect mails_to("ann", since) == [["W1", "W2"], ["W3"]]
+  })
+}
+
 test "whatever fails, no wagon is mailed twice, and none is lost without a trace" {
   set_time_limit(5m)
   with_server(() => {
