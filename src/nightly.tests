@@ -1,7 +1,7 @@
 import server/db
 import server/scenarios {
-  Checkpoint, TestClient, becomes_true, checkpoint, day, kill, mail_relay_address, move_clock,
-  set_peer, start, wait,
+  Checkpoint, TestClient, becomes_true, checkpoint, day, kill, mail_relay_address, main_host,
+  move_clock, set_peer, start, wait,
 }
 import server/test_db
 import ./scenes {
@@ -193,6 +193,82 @@ test "a mail that the relay takes and doesn't confirm isn't sent again" {
     set_peer("smtp", :ok)
     put_wagon("W3")
     expect next_mails() == [["W3"]]
+  })
+}
+
+fn has_draft() -> Bool {
+  not test_db.rows("select 1 from mail where status = 'draft'").is_empty()
+}
+
+// Starts the night's run, and freezes the server once it has a draft that it hasn't committed to.
+fn freeze_at_draft(time: Duration) {
+  move_clock(day)
+  for _ in 0..2_000 {
+    if has_draft() { break }
+  }
+
+  main_host().pause(time)
+  expect has_draft()
+}
+
+test "a mail goes if nothing changes after it's drafted" {
+  with_server(() => {
+    ann = set_up_ann()
+    since = checkpoint()
+    freeze_at_draft(2s)
+    wait(5s)
+    expect mails_to("ann", since) == [["W1", "W2"]] and statuses(ann) == ["sent"]
+  })
+}
+
+test "a mail is stopped if its search or its shipper is removed after it's drafted" {
+  is_shipper = each(false, true)
+  with_server(() => {
+    _ = set_up_ann()
+    since = checkpoint()
+    freeze_at_draft(2s)
+    scenes.execute(if is_shipper { "delete from shipper" } else { "delete from search" })
+    wait(5s)
+    expect next_mails().is_empty() and since.outgoing_calls("MAIL").is_empty()
+  })
+}
+
+test "a mail is stopped if its draft is forgotten, and its wagons go in a later one" {
+  with_server(() => {
+    ann = set_up_ann()
+    since = checkpoint()
+    freeze_at_draft(2s)
+    scenes.execute("delete from mail")
+    wait(5s)
+    expect mails_to("ann", since).is_empty()
+
+    expect next_mails() == [["W1", "W2"]] and statuses(ann) == ["sent"]
+  })
+}
+
+test "a server that wakes with a draft doesn't repeat the mail of one that took over" {
+  with_server(() => {
+    ann = set_up_ann()
+    since = checkpoint()
+    freeze_at_draft(40s)
+    scenes.start_spare_server()
+    expect becomes_true(35s, () => mails_to("ann", since) == [["W1", "W2"]])
+
+    wait(45s)
+    expect mails_to("ann", since) == [["W1", "W2"]] and statuses(ann) == ["sent"]
+  })
+}
+
+test "a draft that a crash left behind is sent after all" {
+  with_server(() => {
+    ann = set_up_ann()
+    since = checkpoint()
+    freeze_at_draft(2s)
+    kill()
+    start([])
+    expect statuses(ann).is_empty()
+    expect becomes_true(1m, () => statuses(ann) == ["sent"])
+    expect mails_to("ann", since) == [["W1", "W2"]]
   })
 }
 

@@ -3,24 +3,30 @@
 import json
 import sql
 import server/db { Schema }
-import server/scenarios { Reply, TestClient, as_user, mail_relay_address }
+import server/scenarios { Reply, TestClient, as_user, host, mail_relay_address }
 import server/test_db
 import ./database
 import ./main
 
-const admin_token: Str = "the admin's token for tests"
+const admin_token: Str = "the-admin-token-for-tests"
+
+fn settings() -> List<Text> {
+  ["ADMIN_TOKEN={admin_token}", "SMTP={mail_relay_address("smtp")}", "MAIL_FROM=wagons@example.com"]
+}
 
 pub fn with_server(scene: fn()) {
   test_db.run(
     main.main,
     database.Migrations.steps,
-    settings: [
-      "ADMIN_TOKEN={admin_token}",
-      "SMTP={mail_relay_address("smtp")}",
-      "MAIL_FROM=wagons@example.com",
-    ],
+    settings: settings().map(text => text[..]),
     scene,
   )
+}
+
+// Starts a second copy, on a machine of its own, which knows the first one as "server".
+pub fn start_spare_server() {
+  arguments = "{settings().join(" ")} DATABASE_URL={test_db.url}"
+  host("spare").start_service(arguments.replace("127.0.0.1", "server"))
 }
 
 fn with_token(name: Str, token: Str) -> TestClient {
@@ -68,6 +74,13 @@ pub fn limits_json(kg_per_axle: Int, kg_per_meter: Int) -> Text {
 // The defaults are C4's limits.
 pub fn put_class(name: Str, kg_per_axle: Int = 20_000, kg_per_meter: Int = 8_000) {
   expect admin().put("/line-classes/{name}", limits_json(kg_per_axle, kg_per_meter)).status() == 204
+}
+
+// Sends a statement straight to the database, as another program might.
+pub fn execute(statement: Sql) {
+  with db.Pool = db.new_pool(), db.Db = test_db.of_scene() {
+    _ = db.execute(sql.unchecked(statement))
+  }
 }
 
 // Adds wagons W1 and on straight to the database, with no payloads. Their tares all differ.
