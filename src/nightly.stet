@@ -108,6 +108,15 @@ fn settle(owner: Owner, edit tx: Tx, found: Search?, attempt: Attempt) {
     mailed.forget(mail: attempt.mail) returned _
   }
 
+  // The search is then set to run at the time that `next_run` gives.
+  claim if succeeds and found is some(search) {
+    any now(_) returned ended_at {
+      run_again_at(search: search, due_at: next_run(attempt, ended_at)) returned _
+    }
+  }
+
+  claim run_again_at.calls.size <= 1
+
   search = found else return
   match attempt.outcome {
     :accepted => mailed.confirm(edit tx, owner, attempt.mail)
@@ -119,12 +128,32 @@ fn settle(owner: Owner, edit tx: Tx, found: Search?, attempt: Attempt) {
     tx.log_after_commit("the mail for search {search.id} ended as {attempt.outcome}")
   }
 
-  run_again_at(edit tx, owner, search, match attempt.outcome {
-    :accepted if attempt.has_more => now(search)
-    :maybe_sent if attempt.has_more => now(search) + retry_wait
-    :deferred => now(search) + retry_wait
+  run_again_at(edit tx, owner, search, next_run(attempt, now(search)))
+}
+
+fn next_run(attempt: Attempt, ended_at: Moment) -> Moment {
+  // Wagons that didn't fit in the mail follow it, and a deferred mail is tried again.
+  claim if attempt.has_more and attempt.outcome is :accepted { result == ended_at }
+  claim if attempt.outcome is :deferred or (attempt.has_more and attempt.outcome is :maybe_sent) {
+    result == ended_at + 15m
+  }
+
+  // Otherwise the search is done for the night.
+  claim if attempt.outcome is :refused or (not attempt.has_more and attempt.outcome != :deferred) {
+    result == attempt.next_night
+  }
+
+  // However a mail ends, it can't put off the next night's by more than a quarter of an hour.
+  claim result <= max(attempt.next_night, ended_at + 15m)
+
+  match attempt.outcome {
+    :accepted if attempt.has_more => ended_at
+
+    // A relay that's dropping mail would otherwise use up all the search's wagons in a moment.
+    :maybe_sent if attempt.has_more => ended_at + retry_wait
+    :deferred => ended_at + retry_wait
     :accepted | :maybe_sent | :refused => attempt.next_night
-  })
+  }
 }
 
 // The database found the search due by its own clock, which may be ahead of this server's.

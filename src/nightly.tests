@@ -196,6 +196,44 @@ test "a mail that the relay takes and doesn't confirm isn't sent again" {
   })
 }
 
+test "the wagons that didn't fit in an unconfirmed mail follow after a quarter of an hour" {
+  with_server(() => {
+    scenes.insert_wagons(1_001)
+    ann = add_shipper("ann")
+    _ = save_search(ann, "covered")
+    since = checkpoint()
+    set_peer("smtp", :drop)
+    expect next_mails().map(numbers => numbers.size) == [1_000]
+
+    set_peer("smtp", :ok)
+    move_clock(14m)
+    wait(5s)
+    expect statuses(ann) == ["unconfirmed"]
+
+    move_clock(1m)
+    wait(5s)
+    expect statuses(ann) == ["sent", "unconfirmed"]
+    mailed = mails_to("ann", since).flat_map(numbers => copy numbers)
+    expect mailed == List.filled_by(1_001, at => "W{at + 1}").sorted()
+  })
+}
+
+test "a full mail that the relay refuses holds the rest back until the next night" {
+  with_server(() => {
+    scenes.insert_wagons(1_001)
+    ann = add_shipper("ann")
+    _ = save_search(ann, "covered")
+    set_peer("smtp", :status(550))
+    _ = next_mails()
+
+    set_peer("smtp", :ok)
+    move_clock(1h)
+    wait(5s)
+    expect statuses(ann).is_empty()
+    expect next_mails().map(numbers => numbers.size) == [1_000, 1]
+  })
+}
+
 fn has_draft() -> Bool {
   not test_db.rows("select 1 from mail where status = 'draft'").is_empty()
 }
