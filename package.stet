@@ -10,3 +10,6 @@ limits src/main.stet
   only src/access may use server/tables
   only src/nightly may use src/access.searches_for_job
   nobody may use db.unchecked
+
+  // All mail goes through the nightly run, which records it first.
+  only src/main, src/nightly may use server/mail

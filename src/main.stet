@@ -14,11 +14,15 @@ import server/mail
 import ./access { Role }
 import ./database
 import ./line_classes
+import ./mailed
 import ./nightly { Post }
 import ./nights { Nights }
 import ./searches
 import ./shippers
 import ./wagons
+
+// Only `settle` forgets a mail that's past being a draft, so its claims cover the whole program.
+claim never uses mailed.forget except [nightly.settle]
 
 fn add_routes(edit router: http.Router<Text>, post: Post) {
   from post

@@ -23,6 +23,8 @@ const wagons_per_mail = 1_000
 const retry_wait = 15m
 
 pub fn run(post: Post) {
+  claim never uses network except [send, db.Db]
+
   jobs_sql.run_due_as_owner(
     "searches",
     () => access.searches_for_job(),
@@ -41,6 +43,26 @@ data Draft { mail: MailRef, email: Text, letter: Letter, has_more: Bool, next_ni
 
 // Records the wagons of the next mail, if there are any.
 fn write_draft(owner: Owner, edit tx: Tx, search: Search, _was_cut_short: Bool) -> Draft? {
+  // The wagons that were found are recorded for this search, and the letter is written from them.
+  claim if succeeds and result is some(draft) {
+    any matching.find(_, _, _, _) returned found {
+      draft.has_more == (found.next is not none)
+        and (any letter.write(_, _, wagons) returned written {
+          identical(wagons, found.items[..]) and written == draft.letter
+        })
+        and any mailed.add_draft(_, _, search_id, numbers) returned added {
+          search_id == search.id
+            and added == draft.mail
+            and numbers == found.items.map(letter.number_of)
+        }
+    }
+  }
+
+  // There's a draft whenever a wagon was found.
+  claim if succeeds and result is none {
+    any matching.find(_, _, _, _) returned found { found.items.is_empty() }
+  }
+
   // This counts from before the wagons are read, so that a run that ends late skips no night.
   next_night = settings.Given<Nights>.get().next_after(now(search))
 
@@ -66,6 +88,27 @@ type Outcome = accepted | maybe_sent | deferred | refused
 data Attempt { mail: MailRef, outcome: Outcome, has_more: Bool, next_night: Moment }
 
 fn send(post: Post, owner: Owner, draft: Draft) -> Attempt {
+  // A draft is offered to the relay once, with its own words, for its own address alone.
+  claim never uses network except [mail.try_send_smtp_if, db.Db]
+  claim mail.try_send_smtp_if.calls.size <= 1
+  claim before mail.try_send_smtp_if(_, _, offered, _, _, _) {
+    offered.to.size == 1
+      and some(offered.to[0].address) == smtp.Address.parse(draft.email)
+      and offered.cc.is_empty()
+      and offered.bcc.is_empty()
+      and offered.text == draft.letter.text
+  }
+
+  // What's settled is this draft, by the relay's answer.
+  claim if succeeds {
+    result.mail == draft.mail
+      and result.has_more == draft.has_more
+      and result.next_night == draft.next_night
+      and any mail.try_send_smtp_if(_, _, _, _, _, _) returned answer {
+        result.outcome == outcome_of(answer)
+      }
+  }
+
   address = smtp.Address.parse(draft.email) else panic("an address is checked before it's saved")
   message = smtp.Mail {
     sender: smtp.Mailbox { name: "Wagon Fleet Search", address: post.sender },
@@ -77,6 +120,8 @@ fn send(post: Post, owner: Owner, draft: Draft) -> Attempt {
   // The relay can't deliver the mail until this closure has returned true.
   var is_draft = true
   verdict = mail.try_send_smtp_if(post.relay, "{draft.mail.id}", message, () => {
+    claim if succeeds and result { mailed.commit_to_sending(owner, draft.mail) returned true }
+
     is_draft = false
     mailed.commit_to_sending(owner, draft.mail)
   })
@@ -93,6 +138,10 @@ fn send(post: Post, owner: Owner, draft: Draft) -> Attempt {
 }
 
 fn outcome_of(verdict: error.Verdict<Text>) -> Outcome {
+  claim (result is :accepted) == (verdict is :done(_))
+  claim (result is :maybe_sent) == (verdict is :outcome_unknown(_))
+  claim (result is :refused) == (verdict is :give_up(_, _))
+
   match verdict {
     :done(_) => :accepted
     :outcome_unknown(_) => :maybe_sent
@@ -106,6 +155,12 @@ fn settle(owner: Owner, edit tx: Tx, found: Search?, attempt: Attempt) {
   claim if attempt.outcome is :accepted | :maybe_sent { mailed.forget never called }
   claim if succeeds and found is not none and attempt.outcome is :deferred | :refused {
     mailed.forget(mail: attempt.mail) returned _
+  }
+
+  // A mail is marked as sent if the relay accepted it, and not otherwise.
+  claim before mailed.confirm(_, _, sent) { sent == attempt.mail and attempt.outcome is :accepted }
+  claim if succeeds and found is not none and attempt.outcome is :accepted {
+    mailed.confirm returned _
   }
 
   // The search is then set to run at the time that `next_run` gives.
