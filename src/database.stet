@@ -83,5 +83,49 @@ pub Migrations is db.Schema {
         create index mailed_wagon_by_mail on mailed_wagon (search_id, mail_id)
         """,
     ),
+
+    // No commit leaves a wagon whose payload on some class is missing or wrong. The view works it
+    // out from SPEC.md, apart from payload.stet, so each checks the other. db_rules would hold a
+    // copy of every wagon in memory while a class changes, which made that much slower.
+    db.step(
+      "check_payloads",
+      """
+        create view true_payload as
+          select number, name as class, kg,
+            ((payload_kg -> name)::numeric, (unusable -> name)::boolean)
+              is not distinct from (kg, kg = 0) as is_stored
+          from wagon, line_class, lateral (
+            select greatest(0, least(
+              kg_per_axle::bigint * axles, kg_per_meter::bigint * length_mm / 1000
+            ) - tare_kg) as kg
+          ) worked_out;
+        create function check_payloads() returns trigger language plpgsql as $$
+        begin
+          perform from fleet_lock for update;
+          if tg_table_name = 'wagon' then
+            perform from true_payload where number = new.number and not is_stored;
+          else
+            perform from true_payload where class = new.name and not is_stored;
+          end if;
+          if found then raise 'a payload is missing or wrong'; end if;
+          return null;
+        end $$;
+        create constraint trigger payloads_are_true after insert or update on line_class
+          initially deferred for each row execute function check_payloads();
+        create constraint trigger payloads_are_true after insert or update on wagon
+          initially deferred for each row execute function check_payloads()
+        """,
+    ).ignorable(),
+
+    // Until now, a row that was written by hand could be wrong.
+    db.step(
+      "mend_payloads",
+      """
+        update wagon set (payload_kg, unusable) = (
+          select jsonb_object_agg(class, kg), jsonb_object_agg(class, kg = 0)
+          from true_payload where true_payload.number = wagon.number)
+        where number in (select number from true_payload where not is_stored)
+        """,
+    ).ignorable(),
   ]
 }

@@ -1,6 +1,6 @@
 // Every change to wagons and line classes. A wagon is stored with its payload on each class, so
 // that a search can run in SQL, and a change to either one stores the new payloads in its
-// transaction.
+// transaction. The database refuses to commit one that doesn't (database.stet).
 import error
 import json { Json }
 import sql { Row }
@@ -50,8 +50,7 @@ pub fn save_class(edit tx: Tx, fleet: LockedFleet, name: ClassName, limits: Limi
     on conflict (name) do update set
       kg_per_axle = excluded.kg_per_axle, kg_per_meter = excluded.kg_per_meter
     """)
-  classes = line_classes(edit tx)
-  if classes.size > max_classes { fail error.conflict(code: "too_many_classes") }
+  if line_classes(edit tx).size > max_classes { fail error.conflict(code: "too_many_classes") }
 
   var after = ""
   loop {
@@ -60,7 +59,7 @@ pub fn save_class(edit tx: Tx, fleet: LockedFleet, name: ClassName, limits: Limi
       where number > {after} order by number limit {wagons_per_batch}
       """)
     last = batch.last() else break
-    store(edit tx, fleet, classes, batch)
+    store(edit tx, fleet, [LineClass { name, limits }], batch)
     after = copy last.number
   }
 }
@@ -93,11 +92,14 @@ fn with_payloads(numbered: Numbered, classes: [LineClass]) -> Stored {
   }
 }
 
+// A wagon keeps its payloads on any other classes, so pass them all if its measures may have
+// changed.
 fn store(edit tx: Tx, fleet: LockedFleet, classes: [LineClass], wagons: [Numbered]) {
   _ = tx.insert_all(fleet.wagons, wagons.map(wagon => with_payloads(wagon, classes)), """
     (number) do update set
       tare_kg = excluded.tare_kg, axles = excluded.axles, length_mm = excluded.length_mm,
       covered = excluded.covered, depot = excluded.depot,
-      payload_kg = excluded.payload_kg, unusable = excluded.unusable
+      payload_kg = wagon.payload_kg || excluded.payload_kg,
+      unusable = wagon.unusable || excluded.unusable
     """)
 }

@@ -15,10 +15,16 @@ fn settings() -> List<Text> {
 }
 
 pub fn with_server(scene: fn()) {
+  with_upgraded_server(database.Migrations.steps.size, [], scene)
+}
+
+// The server starts on a database that has had only its first migrations, and then `inserts`.
+pub fn with_upgraded_server(migrations: Size, inserts: [Sql], scene: fn()) {
   test_db.run(
     main.main,
-    database.Migrations.steps,
+    database.Migrations.steps[..migrations],
     settings: settings().map(text => text[..]),
+    inserts: inserts,
     scene,
   )
 }
@@ -83,7 +89,8 @@ pub fn execute(statement: Sql) {
   }
 }
 
-// Adds wagons W1 and on straight to the database, with no payloads. Their tares all differ.
+// Adds wagons W1 and on straight to the database. Their tares all differ. Call it before there's a
+// class, or the database refuses them for having no payload on it.
 pub fn insert_wagons(count: Int) {
   with db.Pool = db.new_pool(), db.Db = test_db.of_scene() {
     _ = db.execute(sql.unchecked("""

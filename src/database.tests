@@ -1,0 +1,129 @@
+// What the database refuses, whoever sends it.
+import sql
+import tasks
+import server/db
+import server/scenarios { wait }
+import server/test_db
+import ./payload
+import ./scenes { WagonBody, execute, find, put_class, put_wagon, with_server }
+
+with scenarios
+
+// With Postgres's code for the refusal, a slip in the statement doesn't pass for one.
+fn expect_refusal(statement: Sql, code: Str) {
+  expect execute(statement) fails e and e.status == 500 and e.code == code
+}
+
+const wrong_payloads: [Sql] = [
+  // It's negative, too large, too small, or marked wrongly.
+  "update wagon set payload_kg = jsonb_build_object('c4', -10000) where number = 'HEAVY'",
+  "update wagon set payload_kg = jsonb_build_object('c4', 58001) where number = 'W1'",
+  "update wagon set payload_kg = jsonb_build_object('c4', 57999) where number = 'W1'",
+  "update wagon set payload_kg = jsonb_build_object('c4', 58000.4) where number = 'W1'",
+  "update wagon set unusable = jsonb_build_object('c4', true) where number = 'W1'",
+  "update wagon set unusable = jsonb_build_object('c4', false) where number = 'HEAVY'",
+
+  // It's stale.
+  "update wagon set tare_kg = 22001 where number = 'W1'",
+  "update wagon set axles = 3 where number = 'W1'",
+  "update wagon set length_mm = 9999 where number = 'W1'",
+  "update line_class set kg_per_axle = 20001",
+  "update line_class set kg_per_meter = 5000",
+
+  // It's missing.
+  "update wagon set payload_kg = jsonb_build_object()",
+  "update wagon set unusable = jsonb_build_object()",
+  "insert into wagon values ('W2', 22000, 4, 14040, true, 'Leeds')",
+  "insert into line_class values ('d4', 22500, 8000)",
+  "update line_class set name = 'd4'",
+]
+
+test "the database refuses a payload that's wrong, stale or missing" {
+  with_server(() => {
+    put_class("c4")
+    put_wagon("W1")
+    put_wagon("HEAVY", WagonBody { tare_kg: 90_000 })
+    before = scenes.admin().get("/wagons").body
+    for statement in wrong_payloads { expect_refusal(statement, code: "P0001") }
+
+    expect scenes.admin().get("/wagons").body == before
+
+    execute("""
+      update wagon set tare_kg = 22001, payload_kg = jsonb_build_object('c4', 57999)
+      where number = 'W1'
+      """)
+    expect find("payload_c4 = 57999") == ["W1"]
+  })
+}
+
+// Adds W1 with its payload on C4. That's checked at once, and committed 300 ms later.
+fn insert_slowly() {
+  with db.Pool = db.new_pool(), db.Db = test_db.of_scene() {
+    db.transaction(tx => {
+      tx.execute(sql.unchecked("""
+        insert into wagon values ('W1', 22000, 4, 14040, true, 'Leeds',
+          jsonb_build_object('c4', 58000), jsonb_build_object('c4', false))
+        """))
+      tx.execute(sql.unchecked("set constraints all immediate"))
+
+      // A transaction can't sleep.
+      until = Clock.now() + 300ms
+      while Clock.now() < until { _ = tx.one<Int>(sql.unchecked("select 1")) }
+    })
+  }
+}
+
+test "a class that changes while another program commits a wagon leaves no stale payload" {
+  with_server(() => {
+    put_class("c4")
+    _ = tasks.all(
+      () => insert_slowly(),
+      () => {
+        wait(100ms)
+        put_class("c4", kg_per_axle: 19_000)
+      },
+    )
+
+    expect find("payload_c4 = 54000") == ["W1"]
+  })
+}
+
+test "an upgrade mends the payloads that were stored before they were checked" {
+  rows: [Sql] = [
+    "insert into line_class values ('a', 16000, 5000), ('c4', 20000, 8000)",
+    "insert into wagon values ('NONE', 70000, 4, 14040, true, 'Leeds')",
+    """
+      insert into wagon values ('WRONG', 70000, 4, 14040, true, 'Leeds',
+        jsonb_build_object('a', -6000, 'c4', 10000), jsonb_build_object('a', true, 'c4', false))
+      """,
+  ]
+
+  scenes.with_upgraded_server(8, rows, () => {
+    expect find("payload_a = 0 and unusable_a and payload_c4 = 10000 and not unusable_c4")
+      == ["NONE", "WRONG"]
+  })
+}
+
+// The two formulas are written apart, and the database refuses a save where they differ.
+test "any wagon can be saved on any class" (build: payload.Build, limits: payload.Limits) {
+  with_server(() => {
+    put_class("x", limits.kg_per_axle, limits.kg_per_meter)
+    put_wagon("W1", WagonBody {
+      tare_kg: build.tare_kg,
+      axles: build.axles,
+      length_mm: build.length_mm,
+    })
+
+    put_class("y", limits.kg_per_axle, limits.kg_per_meter)
+    kg = payload.payload_on(build, limits).kg
+    expect find("payload_x = {kg} and payload_y = {kg}") == ["W1"]
+  })
+}
+
+test "the largest payload is stored whole" {
+  with_server(() => {
+    put_class("x", 10_000_000, 10_000_000)
+    put_wagon("W1", WagonBody { tare_kg: 1, axles: 10_000_000, length_mm: 10_000_000 })
+    expect scenes.admin().get("/wagons/W1").json_at("payload_x") == "99999999999"
+  })
+}
