@@ -5,7 +5,7 @@ import error
 import json { Json }
 import sql { Row }
 import server/db { Tx }
-import ./access { LockedFleet }
+import ./access { LockedFleet, Wagons }
 import ./names { Name }
 import ./payload { Build, Limits, Measure, payload_on }
 
@@ -74,7 +74,29 @@ data Stored is Row {
   unusable: json.AsText<Map<Text, Bool>>,
 }
 
+// Whether the row has the payload of its own wagon on this class.
+spec fn has_payload_on(row: Stored, class: LineClass) -> Bool {
+  wagon = row.wagon
+  build = Build { tare_kg: wagon.tare_kg, axles: wagon.axles, length_mm: wagon.length_mm }
+  row.payload_kg.value.get(class.name) == some(payload_on(build, class.limits).kg)
+    and row.unusable.value.get(class.name) == some(payload_on(build, class.limits).is_unusable)
+}
+
+// The table's key sees to this.
+spec fn names_differ(classes: [LineClass]) -> Bool {
+  every i in 0..classes.size {
+    every j in 0..i { classes[i].name != classes[j].name }
+  }
+}
+
 fn with_payloads(numbered: Numbered, classes: [LineClass]) -> Stored {
+  claim result.number == numbered.number and result.wagon == numbered.wagon
+  claim if names_differ(classes) {
+    every class in classes { has_payload_on(result, class) }
+  }
+
+  claim every _, kg in result.payload_kg.value { kg >= 0 }
+
   wagon = numbered.wagon
   build = Build { tare_kg: wagon.tare_kg, axles: wagon.axles, length_mm: wagon.length_mm }
   var payload_kg = Map<Text, Int>(), unusable = Map<Text, Bool>()
@@ -95,6 +117,18 @@ fn with_payloads(numbered: Numbered, classes: [LineClass]) -> Stored {
 // A wagon keeps its payloads on any other classes, so pass them all if its measures may have
 // changed.
 fn store(edit tx: Tx, fleet: LockedFleet, classes: [LineClass], wagons: [Numbered]) {
+  // Each wagon is sent to the database as it was given, with its payload on each class.
+  claim if succeeds { Tx.insert_all returned _ }
+  claim before Tx.insert_all<Wagons, sql.Everyone, Stored>(_, _, items, _) {
+    items.size == wagons.size and every at, row in items {
+      row.number == wagons[at].number
+        and row.wagon == wagons[at].wagon
+        and if names_differ(classes) {
+          every class in classes { has_payload_on(row, class) }
+        }
+    }
+  }
+
   _ = tx.insert_all(fleet.wagons, wagons.map(wagon => with_payloads(wagon, classes)), """
     (number) do update set
       tare_kg = excluded.tare_kg, axles = excluded.axles, length_mm = excluded.length_mm,
