@@ -1,33 +1,43 @@
 // Compares the server's searches with a plain model, which keeps only what staff sent and works out
 // each payload from SPEC.md's words when it's asked.
 import filters
-import server/scenarios
+import json
+import server/scenarios { TestClient }
 import ./scenes { WagonBody }
 
 with scenarios
+
+// ## The fleet
 
 table Class | kg_per_axle: Int | kg_per_meter: Int {
   a         | 16_000           | 5_000
   b2        | 18_000           | 6_400
   c4        | 20_000           | 8_000
+  d4        | 22_500           | 8_000
 }
 
 // A few values of each, so that ties and both limits come up.
 type Three = Int where 0 <= it <= 2
+const tares = [22_000, 32_000, 57_606]
+const axle_counts = [2, 4, 6]
+const lengths = [6_400, 9_001, 14_040]
+
 data Shape { tare: Three, axles: Three, length: Three, covered: Bool, is_at_leeds: Bool }
 
 fn Shape.body(self) -> WagonBody {
   WagonBody {
-    tare_kg: [22_000, 32_000, 57_606][@tare],
-    axles: [2, 4, 6][@axles],
-    length_mm: [6_400, 9_001, 14_040][@length],
+    tare_kg: tares[@tare],
+    axles: axle_counts[@axles],
+    length_mm: lengths[@length],
     covered: @covered,
     depot: if @is_at_leeds { "Leeds" } else { "leeds" },
   }
 }
 
+type Slot = Int where 0 <= it <= 4
+
 // A class may be given another's limits.
-type Change = put_wagon(Three, Shape) | remove_wagon(Three) | put_class(Class, Class)
+type Change = put_wagon(Slot, Shape) | remove_wagon(Slot) | put_class(Class, Class)
 
 type Model { wagons: Map<Text, WagonBody> = Map(), limits: Map<Text, Class> = Map() }
 
@@ -48,27 +58,117 @@ fn Model.apply(edit self, change: Change) {
   }
 }
 
-fn Model.record(self, wagon: WagonBody) -> filters.Record {
+// Returns the payload, and whether the wagon is unusable.
+fn Class.payload_of(self, wagon: WagonBody) -> (Int, Bool) {
+  grams = min(@kg_per_axle * wagon.axles * 1000, @kg_per_meter * wagon.length_mm)
+  spare_grams = grams - wagon.tare_kg * 1000
+  (if spare_grams > 0 { spare_grams / 1000 } else { 0 }, spare_grams < 1000)
+}
+
+fn Model.record(self, number: Str) -> filters.Record {
+  wagon = @wagons[number]
   var record = filters.Record()
+  record["number"] = :text(number)
   record["tare_kg"] = :int(wagon.tare_kg)
+  record["axles"] = :int(wagon.axles)
+  record["length_mm"] = :int(wagon.length_mm)
   record["covered"] = :bool(wagon.covered)
   record["depot"] = :text(wagon.depot)
-  for name, limits in @limits {
-    grams = min(limits.kg_per_axle * wagon.axles * 1000, limits.kg_per_meter * wagon.length_mm)
-    spare_grams = grams - wagon.tare_kg * 1000
-    record["payload_{name}"] = :int(if spare_grams > 0 { spare_grams / 1000 } else { 0 })
-    record["unusable_{name}"] = :bool(spare_grams < 1000)
+  for name in @limits.keys().sorted() {
+    (kg, is_unusable) = @limits[name].payload_of(wagon)
+    record["payload_{name}"] = :int(kg)
+    record["unusable_{name}"] = :bool(is_unusable)
   }
 
   record
 }
 
+fn Model.shown(self, number: Str) -> Text {
+  var text = ""
+  filters.write_json(@record(number), edit text)
+  text
+}
+
 fn Model.find(self, text: Str) -> List<Text> {
   filter = filters.parse(text)
   @wagons.keys().sorted().filter(number => {
-    wagon = @wagons.get(number) else panic("it's one of the keys")
-    filter.matches(@record(wagon)) else panic("the record has every field that's searched")
+    filter.matches(@record(number)) else panic("the record has every field that's searched")
   })
+}
+
+// Every item of a list, as JSON. The pages are small, so that most lists take several.
+fn items(client: TestClient, path: Str) -> List<Text> {
+  var all = List<Text>(), after = ""
+  loop {
+    page = client.get("{path}{if path.has('?') { "&" } else { "?" }}limit=2&after={after}")
+    for at in 0..page.int_at("items.size") { all.push(page.json_at("items.{at}")) }
+    after = json.parse(page.body).at("next").opt_text() else return all
+  }
+}
+
+fn Model.check_filter(self, filter: Str) {
+  found = items(scenes.admin(), "/wagons?filter={filter.percent_encode()}")
+  expect (filter, found) == (filter, @find(filter).map(number => @shown(number)))
+}
+
+// Makes a change, and compares every wagon with the model's.
+fn Model.change(edit self, change: Change) {
+  @apply(change)
+  @check_filter("true")
+  if change is :put_wagon(n, _) {
+    expect scenes.admin().get("/wagons/W{n}").body == @shown("W{n}")
+  }
+}
+
+// There's one more class, d4, which a change may add.
+fn Model.new(first: [Shape]) -> Model {
+  var model = Model {}
+  for n, shape in first { model.apply(:put_wagon(n, shape)) }
+  for class in [Class.a, :b2, :c4] { model.apply(:put_class(class, class)) }
+  model
+}
+
+// ## Filters
+
+type Comparison = Int where 0 <= it <= 5
+const comparisons: List<Text> = ["=", "!=", "<", "<=", ">", ">="]
+
+type Term =
+  | payload(Three, Comparison, Three)
+  | payloads(Three, Comparison, Three)
+  | unusable(Three)
+  | measure(Three, Comparison, Three)
+  | number(Comparison, Slot)
+  | depot(Comparison)
+  | depot_like
+  | covered
+
+fn Term.text(self) -> Text {
+  match self {
+    :payload(class, op, kg) =>
+      "payload_{Class.all[class].name} {comparisons[op]} {[0, 18_000, 50_000][kg]}"
+    :payloads(left, op, right) =>
+      "payload_{Class.all[left].name} {comparisons[op]} payload_{Class.all[right].name}"
+    :unusable(class) => "unusable_{Class.all[class].name}"
+    :measure(0, op, at) => "tare_kg {comparisons[op]} {tares[at]}"
+    :measure(1, op, at) => "axles {comparisons[op]} {axle_counts[at]}"
+    :measure(_, op, at) => "length_mm {comparisons[op]} {lengths[at]}"
+    :number(op, n) => "number {comparisons[op]} 'W{n}'"
+    :depot(op) => "depot {comparisons[op]} 'Leeds'"
+    :depot_like => "depot like 'LE%s'"
+    :covered => "covered"
+  }
+}
+
+type Condition = only(Term) | without(Term) | both(Term, Term) | either(Term, Term, Term)
+
+fn Condition.text(self) -> Text {
+  match self {
+    :only(term) => term.text()
+    :without(term) => "not {term.text()}"
+    :both(left, right) => "{left.text()} and {right.text()}"
+    :either(left, a, b) => "{left.text()} or not ({a.text()} and {b.text()})"
+  }
 }
 
 const searches: List<Text> = [
@@ -86,17 +186,40 @@ const searches: List<Text> = [
 ]
 
 test "searches find what the model finds, after any changes" (
-  first: [Shape; 3],
+  first: [Shape; 5],
   changes: [Change; 6],
+  conditions: [Condition; 6],
 ) {
-  set_time_limit(3m)
+  set_time_limit(5m)
   scenes.with_server(() => {
-    var model = Model {}
-    for n in 0..3 { model.apply(:put_wagon(n, first[n])) }
-    for class in Class.all { model.apply(:put_class(class, class)) }
-    for change in changes { model.apply(change) }
-    for search in searches {
-      expect (search, scenes.find(search)) == (search, model.find(search))
+    var model = Model.new(first)
+    for change in changes { model.change(change) }
+    for search in searches { model.check_filter(search) }
+    for condition in conditions { model.check_filter(condition.text()) }
+  })
+}
+
+// A quick run has few generated inputs, so this doesn't leave any field to chance.
+test "a change to any one field of a wagon or a class is shown" {
+  scenes.with_server(() => {
+    shape = Shape { tare: 0, axles: 1, length: 1, covered: true, is_at_leeds: true }
+    var model = Model.new([shape, shape])
+    for changed in [
+      Shape { ..shape, tare: 2 },
+      Shape { ..shape, axles: 0 },
+      Shape { ..shape, length: 2 },
+      Shape { ..shape, covered: false },
+      Shape { ..shape, is_at_leeds: false },
+    ] {
+      model.change(:put_wagon(1, changed))
+      model.change(:put_wagon(1, shape))
+    }
+
+    model.change(:put_wagon(1, Shape { ..shape, length: 2 }))
+    for limits in Class.all {
+      model.change(:put_class(:d4, limits))
+      shown = scenes.admin().get("/line-classes").json_at("d4")
+      expect shown == scenes.limits_json(limits.kg_per_axle, limits.kg_per_meter)
     }
   })
 }
