@@ -1,8 +1,8 @@
-// Compares the server's searches with a plain model, which keeps only what staff sent and works out
+// Compares searches and their mail with a plain model, which keeps only what was sent and works out
 // each payload from SPEC.md's words when it's asked.
 import filters
 import json
-import server/scenarios { TestClient }
+import server/scenarios { TestClient, checkpoint, day, kill, move_clock, start, wait }
 import ./scenes { WagonBody }
 
 with scenarios
@@ -222,4 +222,182 @@ test "a change to any one field of a wagon or a class is shown" {
       expect shown == scenes.limits_json(limits.kg_per_axle, limits.kg_per_meter)
     }
   })
+}
+
+// ## Saved searches and their mail
+
+type Shipper = ann | bo
+
+type Step =
+  | fleet(Change)
+  | save(Shipper, Condition)
+  | edit_search(Three, Condition)
+  | remove_search(Three)
+  | move_shipper(Shipper)
+  | restart
+  | night
+
+// `mails` has the wagons of each mail that it has had, oldest first.
+data Search { id: Int, owner: Shipper, filter: Text, mails: List<List<Text>> = [] }
+
+// The lists are by shipper.
+type Service {
+  fleet: Model,
+  clients: List<TestClient>,
+  addresses: List<Text>,
+  searches: List<Search> = [],
+}
+
+fn Service.new(first: [Shape]) -> Service {
+  Service {
+    fleet: Model.new(first),
+    clients: Shipper.all.map(shipper => scenes.add_shipper(shipper.name)),
+    addresses: Shipper.all.map(shipper => "{shipper.name}@example.com"),
+  }
+}
+
+fn Service.take_step(edit self, step: Step) {
+  match step {
+    :fleet(change) => @fleet.apply(change)
+    :save(owner, condition) => {
+      id = scenes.save_search(@clients[Int(owner)], condition.text(), owner.name)
+      @searches.push(Search { id, owner, filter: condition.text() })
+    }
+    :edit_search(at, condition) => if edit @searches.get(at) is some(search) {
+      body = scenes.search_json(condition.text(), search.owner.name)
+      expect @clients[Int(search.owner)].put("/searches/{search.id}", body).status() == 204
+      search.filter = condition.text()
+    }
+    :remove_search(at) => if at < @searches.size {
+      search = @searches.remove(at)
+      expect @clients[Int(search.owner)].delete("/searches/{search.id}").status() == 204
+    }
+    :move_shipper(shipper) => {
+      @addresses[Int(shipper)] = "new.{@addresses[Int(shipper)]}"
+      body = scenes.shipper_json(shipper.name, @addresses[Int(shipper)])
+      expect scenes.admin().put("/shippers/{Int(shipper) + 1}", body).status() == 204
+    }
+    :restart => {
+      kill()
+      start([])
+    }
+    :night => @pass_night()
+  }
+}
+
+// A wagon's line in a mail has its payload on each class that the filter names.
+fn Model.line(self, number: Str, filter: Str) -> Text {
+  wagon = @wagons[number]
+  var line = "{number}: {wagon.depot}, {if wagon.covered { "covered" } else { "open" }}"
+  var named = List<Text>()
+  for word in filter.replace(")", "").words() {
+    if word.cut('_').1 is some(class) and @limits.has(class) { named.push_unique(class) }
+  }
+
+  for class in named {
+    (kg, is_unusable) = @limits[class].payload_of(wagon)
+    line.add(if is_unusable { ", unusable on {class}" } else { ", {kg} kg on {class}" })
+  }
+
+  line
+}
+
+// Compares all the mail of one night: its address, the search that it names, and each wagon's line.
+fn Service.pass_night(edit self) {
+  var expected = List<(Text, Text, List<Text>)>()
+  for edit search in @searches {
+    new = @fleet.find(search.filter)
+      .filter(number => not search.mails.any(mail => mail.has(number)))
+    if new.is_empty() { continue }
+    subject = "{new.size} new wagon{if new.size == 1 { "" } else { "s" }} for {search.owner.name}"
+    lines = new.map(number => @fleet.line(number, search.filter))
+    expected.push((@addresses[Int(search.owner)], subject, lines))
+    search.mails.push(new)
+  }
+
+  since = checkpoint()
+  move_clock(day)
+  wait(5s)
+  var mailed = List<(Text, Text, List<Text>)>()
+  for address in @addresses {
+    for call in since.outgoing_calls("MAIL {address}") {
+      mailed.push((address, call.header("subject"), call.body.lines()[2..].map(line => copy line)))
+    }
+  }
+
+  expect mailed.sorted() == expected.sorted()
+  expect since.outgoing_calls("MAIL").size == expected.size
+}
+
+fn Service.check_searches(self) {
+  for shipper in Shipper.all {
+    client = @clients[Int(shipper)]
+    own = @searches.filter(search => search.owner == shipper)
+    expect items(client, "/searches") == own.map(search => {
+      json.object()
+        .put("id", search.id)
+        .put("name", shipper.name)
+        .put("filter", search.filter)
+        .finish()
+    })
+
+    for search in own {
+      expect items(client, "/searches/{search.id}/wagons")
+        == @fleet.find(search.filter).map(number => @fleet.shown(number))
+      listed = items(client, "/searches/{search.id}/mails")
+        .map(mail => json.parse(mail).at("wagons").decode<List<Text>>())
+      expect listed == search.mails.reversed()
+    }
+  }
+}
+
+fn compare_with_model(first: [Shape], rounds: [List<Step>]) {
+  scenes.with_server(() => {
+    var service = Service.new(first)
+    for steps in rounds {
+      for step in steps { service.take_step(step) }
+      service.pass_night()
+      service.check_searches()
+    }
+  })
+}
+
+test "saved searches and their mail agree with the model, night after night" (
+  first: [Shape; 4],
+  conditions: [Condition; 2],
+  changes: [Change; 4],
+  steps: [Step; 6],
+) {
+  set_time_limit(10m)
+  compare_with_model(first, [
+    [:save(:ann, conditions[0]), :save(:bo, conditions[1]), :save(:ann, :only(:covered))],
+    [:fleet(changes[0]), :fleet(changes[1])] + steps[..3],
+    [:fleet(changes[2]), :fleet(changes[3])] + steps[3..],
+  ])
+}
+
+test "two shippers' searches agree with the model through each kind of step" {
+  light = Shape { tare: 0, axles: 1, length: 2, covered: true, is_at_leeds: true }
+  heavy = Shape { tare: 2, axles: 0, length: 1, covered: false, is_at_leeds: false }
+  roomy = Condition.only(:payload(2, 5, 2))  // payload_c4 >= 50000
+  either = Condition.either(:unusable(0), :payloads(1, 2, 2), :covered)
+  compare_with_model(
+    [light, heavy, light, Shape { ..light, tare: 1, covered: false }],
+    [
+      [:save(:ann, roomy), :save(:bo, roomy), :save(:ann, either)],
+      [:fleet(:put_class(:c4, :d4)), :move_shipper(:ann), :restart],
+      [
+        :fleet(:remove_wagon(0)),
+        :night,
+        :fleet(:put_wagon(0, light)),
+        :fleet(:put_wagon(1, light)),
+      ],
+      [
+        :fleet(:put_wagon(4, heavy)),
+        :edit_search(0, either),
+        :remove_search(2),
+        :save(:bo, either),
+      ],
+    ],
+  )
 }
