@@ -385,3 +385,28 @@ test "the operator chooses the time, and gives the relay a login" {
     expect mails_to("ann", since) == [["W1", "W2"]]
   })
 }
+
+// A search that was saved and then failed each night would never be mailed.
+test "a search that's odd but valid is mailed" {
+  filters: List<Text> = [
+    "tare_kg < 99999999999999999999999999",
+    "payload_c4 < 1e999 and payload_c4 > 1e-999",
+    "payload_c4 < {"9".repeat(3_000)}",
+    "tare_kg in ({"1,".repeat(1_900)}22000)",
+    "not payload_c4 in ()",
+    "`payload_c4` != null",
+    "unusable_c4 < covered",
+    "depot like depot and not depot like '\\\\'",
+    "depot != '\u{10FFFF}'\nand\t1 = 1",
+    "not ".repeat(100) + "covered",
+    "not (covered and ".repeat(48) + "covered" + ")".repeat(48),
+  ]
+
+  with_server(() => {
+    ann = add_shipper("ann")
+    put_class("c4")
+    put_wagon("W1")
+    for filter in filters { _ = save_search(ann, filter) }
+    expect next_mails() == filters.map(_ => List.filled(1, copy "W1"))
+  })
+}
