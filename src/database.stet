@@ -1,5 +1,6 @@
 // The tables. Every statement in the program is checked against them.
 import server/db
+import server/db_rules
 import server/idempotency_sql
 import server/jobs_sql
 
@@ -125,6 +126,31 @@ pub Migrations is db.Schema {
           select jsonb_object_agg(class, kg), jsonb_object_agg(class, kg = 0)
           from true_payload where true_payload.number = wagon.number)
         where number in (select number from true_payload where not is_stored)
+        """,
+    ).ignorable(),
+
+    // mailed_once only helps while the record is there, so these keep it for as long as its search.
+    // An unconfirmed mail has to be deleted if the relay defers or refuses it.
+    db_rules.on_delete(
+      "sent_mail_is_kept",
+      "mail",
+      "old.status <> 'sent' or not exists (select 1 from search where search.id = old.search_id)",
+    ).ignorable(),
+    db_rules.on_update(
+      "mail_never_goes_back",
+      "mail",
+      "old.status = 'draft' or new.status in (old.status, 'sent')",
+    ).ignorable(),
+
+    // A wagon's record only goes by a cascade from its mail or its search, and that runs inside a
+    // trigger. A rule would be checked for each row, and removing a shipper may delete millions.
+    db.step(
+      "keep_mailed_wagons",
+      """
+        create function keep_mailed_wagons() returns trigger language plpgsql as $$
+        begin raise 'a mailed wagon only goes with its mail'; end $$;
+        create trigger keep_mailed_wagons before update or delete or truncate on mailed_wagon
+          when (pg_trigger_depth() = 0) execute function keep_mailed_wagons()
         """,
     ).ignorable(),
   ]

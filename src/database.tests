@@ -2,14 +2,17 @@
 import sql
 import tasks
 import server/db
-import server/scenarios { wait }
+import server/scenarios { day, move_clock, set_peer, wait }
 import server/test_db
 import ./payload
 import ./scenes { WagonBody, execute, find, put_class, put_wagon, with_server }
 
 with scenarios
 
-// With Postgres's code for the refusal, a slip in the statement doesn't pass for one.
+// Postgres's codes for a refusal, so that a slip in a statement doesn't pass for one.
+const raised: Str = "P0001"
+const broken_rule: Str = "23R01"
+
 fn expect_refusal(statement: Sql, code: Str) {
   expect execute(statement) fails e and e.status == 500 and e.code == code
 }
@@ -44,7 +47,7 @@ test "the database refuses a payload that's wrong, stale or missing" {
     put_wagon("W1")
     put_wagon("HEAVY", WagonBody { tare_kg: 90_000 })
     before = scenes.admin().get("/wagons").body
-    for statement in wrong_payloads { expect_refusal(statement, code: "P0001") }
+    for statement in wrong_payloads { expect_refusal(statement, code: raised) }
 
     expect scenes.admin().get("/wagons").body == before
 
@@ -125,5 +128,34 @@ test "the largest payload is stored whole" {
     put_class("x", 10_000_000, 10_000_000)
     put_wagon("W1", WagonBody { tare_kg: 1, axles: 10_000_000, length_mm: 10_000_000 })
     expect scenes.admin().get("/wagons/W1").json_at("payload_x") == "99999999999"
+  })
+}
+
+test "the database keeps the record of a sent mail until its search is removed" {
+  with_server(() => {
+    ann = scenes.add_shipper("ann")
+    put_wagon("W1")
+    id = scenes.save_search(ann, "covered")
+    move_clock(day)
+    wait(5s)
+    expect_refusal("delete from mail", code: broken_rule)
+    expect_refusal("update mail set status = 'draft'", code: broken_rule)
+    expect_refusal("update mail set status = 'unconfirmed'", code: broken_rule)
+    expect_refusal("delete from mailed_wagon", code: raised)
+    expect_refusal("update mailed_wagon set wagon_number = 'W2'", code: raised)
+
+    expect ann.delete("/searches/{id}").status() == 204
+    expect test_db.rows("select 1 from mail union all select 1 from mailed_wagon").is_empty()
+  })
+}
+
+test "the database won't make an unconfirmed mail a draft, which the next run would forget" {
+  with_server(() => {
+    put_wagon("W1")
+    _ = scenes.save_search(scenes.add_shipper("ann"), "covered")
+    set_peer("smtp", :drop)
+    move_clock(day)
+    wait(5s)
+    expect_refusal("update mail set status = 'draft'", code: broken_rule)
   })
 }
