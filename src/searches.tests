@@ -1,6 +1,7 @@
 import tasks
 import server/access_test { Customer }
-import server/scenarios { day, move_clock, wait }
+import server/scenarios { anonymous, day, move_clock, wait }
+import server/two_worlds
 import ./scenes {
   WagonBody, admin, add_shipper, numbers, put_class, put_wagon, save_search, search_json,
   with_server,
@@ -93,4 +94,44 @@ fn set_up_shipper(name: Str) -> Customer {
 test "each route keeps shippers apart" {
   set_time_limit(5m)
   access_test.run(with_server, set_up_shipper, [:shared("/wagons/*"), :shared("/line-classes/*")])
+}
+
+// Ann gets a mail in both worlds, so that Bo's draws the same random id in each.
+test "neither Bo nor staff can tell what Ann searches for, or what she's mailed" {
+  set_time_limit(5m)
+  two_worlds.run(with_server, worlds => {
+    (ann, bo) = (add_shipper("ann"), add_shipper("bo"))
+    put_wagon("W1")
+    put_wagon("W2", WagonBody { covered: false })
+    _ = worlds.secretly_either(
+      owner: ann,
+      outsiders: [bo, admin(), anonymous()],
+      () => ann.post("/searches", search_json("covered", "Grain")),
+      () => ann.post("/searches", search_json("not covered", "Steel")),
+    )
+
+    // The same name and filter as hers may be, so that a clash would show.
+    _ = bo.post("/searches", search_json("covered", "Grain"))
+    move_clock(day)
+    wait(5s)
+  })
+}
+
+// Searches are numbered together, so the id of one that Bo saves now would tell him (NOTES.md).
+test "Bo can't tell that Ann has a search, short of saving another" {
+  set_time_limit(5m)
+  two_worlds.run(
+    with_server,
+    worlds => {
+      (ann, bo) = (add_shipper("ann"), add_shipper("bo"))
+      put_wagon("W1")
+      _ = save_search(bo, "covered")
+      _ = worlds.secretly(
+        owner: ann,
+        outsiders: [bo, admin(), anonymous()],
+        () => ann.post("/searches", search_json("covered")),
+      )
+    },
+    except: ["POST /searches"],
+  )
 }
