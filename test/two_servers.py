@@ -80,7 +80,13 @@ def read_pages(path, token):
 
 def mailed_wagons():
     logs = "".join(open(f"{port}.log").read() for port in PORTS)
-    return re.findall(r"(W\d+): Leeds, covered", logs)
+    return re.findall(r'"(W\d+: .*)"', logs)  # The log quotes each line.
+
+
+def line(n):
+    payloads = {"c4": payload(n, 20000)} | {f"c{c}": payload(n, 16000 + 100 * c) for c in range(50) if c != 4}
+    return f"W{n}: Leeds, covered" + "".join(
+        f", {kg} kg on {name}" if kg else f", unusable on {name}" for name, kg in payloads.items())
 
 
 with servers(mail_at=time.time()), ThreadPoolExecutor(8) as pool:
@@ -104,7 +110,9 @@ with servers(mail_at=time.time()), ThreadPoolExecutor(8) as pool:
     ann = call(0, "POST", "/shippers/1/token")["token"]
 
 with servers(mail_at=time.time() + 15):
-    call(0, "POST", "/searches", {"name": "Grain", "filter": "payload_c4 >= 20000 and covered"}, ann)
+    # It names every class, so that its mail has the most payloads that one can.
+    search = "payload_c4 >= 20000 and covered" + "".join(f" and payload_c{n} >= 0" for n in range(50))
+    call(0, "POST", "/searches", {"name": "Grain", "filter": search}, ann)
     expected = {f"W{n}": payload(n, 20000) for n in range(WAGONS)
                 if payload(n, 20000) >= 20000 and wagon(n)["covered"]}
     assert len(expected) > 1000  # more than one mail's worth
@@ -118,7 +126,7 @@ with servers(mail_at=time.time() + 15):
         while len(mailed_wagons()) < len(expected) and time.monotonic() < deadline:
             time.sleep(0.5)
     time.sleep(2)  # for any repeat
-    assert sorted(mailed_wagons()) == sorted(expected)
+    assert sorted(mailed_wagons()) == sorted(line(int(number[1:])) for number in expected)
 
     mails = list(read_pages("/searches/1/mails", ann))
     assert all(mail["status"] == "sent" for mail in mails)
