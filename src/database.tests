@@ -68,10 +68,7 @@ fn insert_slowly() {
           jsonb_build_object('c4', 58000), jsonb_build_object('c4', false))
         """))
       tx.execute(sql.unchecked("set constraints all immediate"))
-
-      // A transaction can't sleep.
-      until = Clock.now() + 300ms
-      while Clock.now() < until { _ = tx.one<Int>(sql.unchecked("select 1")) }
+      scenes.stay_busy(edit tx, 300ms)
     })
   }
 }

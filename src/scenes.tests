@@ -89,6 +89,22 @@ pub fn execute(statement: Sql) {
   }
 }
 
+// Keeps a transaction open, which can't sleep.
+pub fn stay_busy(edit tx: db.Tx, time: Duration) {
+  until = Clock.now() + time
+  while Clock.now() < until { _ = tx.one<Int>(sql.unchecked("select 1")) }
+}
+
+// Holds the locks that a statement takes, as another program might.
+pub fn hold_locks(statement: Sql, time: Duration) {
+  with db.Pool = db.new_pool(), db.Db = test_db.of_scene() {
+    db.transaction(tx => {
+      tx.execute(sql.unchecked(statement))
+      stay_busy(edit tx, time)
+    })
+  }
+}
+
 // Adds wagons W1 and on straight to the database. Their tares all differ. Call it before there's a
 // class, or the database refuses them for having no payload on it.
 pub fn insert_wagons(count: Int) {

@@ -79,6 +79,26 @@ test "two searches that are saved at once can't both be a shipper's 200th" {
   })
 }
 
+// A statement takes none of a scene's time, so a lock stands in for a slow one.
+test "a shipper's slow searches don't hold up another shipper" {
+  with_server(() => {
+    (ann, bo) = (add_shipper("ann"), add_shipper("bo"))
+    id = save_search(ann, "covered")
+    _ = tasks.all(
+      () => scenes.hold_locks("lock table wagon", 2s),
+      () => {
+        wait(100ms)
+        statuses = tasks.map_index(20, _ => ann.get("/searches/{id}/wagons").status())
+        expect statuses.all(status => status == 200)
+      },
+      () => {
+        wait(500ms)
+        expect bo.with_timeout(1s).get("/searches").end is :status(200)
+      },
+    )
+  })
+}
+
 fn set_up_shipper(name: Str) -> Customer {
   shipper = add_shipper(name)
   put_class("c4")
