@@ -95,11 +95,11 @@ pub fn stay_busy(edit tx: db.Tx, time: Duration) {
   while Clock.now() < until { _ = tx.one<Int>(sql.unchecked("select 1")) }
 }
 
-// Holds the locks that a statement takes, as another program might.
-pub fn hold_locks(statement: Sql, time: Duration) {
+// Holds the locks that these statements take, as another program might.
+pub fn hold_locks(statements: [Sql], time: Duration) {
   with db.Pool = db.new_pool(), db.Db = test_db.of_scene() {
     db.transaction(tx => {
-      tx.execute(sql.unchecked(statement))
+      for statement in statements { tx.execute(sql.unchecked(statement)) }
       stay_busy(edit tx, time)
     })
   }

@@ -85,7 +85,7 @@ test "a shipper's slow searches don't hold up another shipper" {
     (ann, bo) = (add_shipper("ann"), add_shipper("bo"))
     id = save_search(ann, "covered")
     _ = tasks.all(
-      () => scenes.hold_locks("lock table wagon", 2s),
+      () => scenes.hold_locks(["lock table wagon"], 2s),
       () => {
         wait(100ms)
         statuses = tasks.map_index(20, _ => ann.get("/searches/{id}/wagons").status())

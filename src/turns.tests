@@ -1,0 +1,67 @@
+// Whatever one caller asks for, the others are still served. A statement takes none of a scene's
+// time, so a lock stands in for a slow one.
+import json
+import sql
+import tasks
+import server/scenarios { wait }
+import ./scenes { WagonBody, add_shipper, admin, hold_locks, with_server }
+
+with scenarios
+
+// These stop every route but the lists of classes and shippers, and let anyone sign in.
+const locks: [Sql] = [
+  "lock table wagon, search, fleet_lock",
+  "lock table shipper in exclusive mode",
+]
+
+type Caller = ann | staff
+
+// Each has a caller, a method, a path and a body.
+fn requests() -> List<(Caller, Str, Str, Text)> {
+  search = scenes.search_json("covered")
+  shipper = scenes.shipper_json("cy", "cy@example.com")
+  [
+    (:ann, "GET", "/wagons", ""),
+    (:ann, "GET", "/wagons/W1", ""),
+    (:ann, "GET", "/searches", ""),
+    (:ann, "POST", "/searches", search),
+    (:ann, "GET", "/searches/1", ""),
+    (:ann, "PUT", "/searches/1", search),
+    (:ann, "DELETE", "/searches/1", ""),
+    (:ann, "GET", "/searches/1/wagons", ""),
+    (:ann, "GET", "/searches/1/mails", ""),
+    (:staff, "GET", "/wagons", ""),
+    (:staff, "PUT", "/wagons/W1", json.encode(WagonBody {})),
+    (:staff, "DELETE", "/wagons/W1", ""),
+    (:staff, "PUT", "/line-classes/c4", scenes.limits_json(20_000, 8_000)),
+    (:staff, "POST", "/shippers", shipper),
+    (:staff, "PUT", "/shippers/1", shipper),
+    (:staff, "DELETE", "/shippers/1", ""),
+    (:staff, "POST", "/shippers/1/token", ""),
+  ]
+}
+
+test "a caller's slow requests hold up nobody else, and each is answered in the end" {
+  (caller, method, path, body) = requests()[each(0..requests().size)]
+  with_server(() => {
+    (ann, bo) = (add_shipper("ann"), add_shipper("bo"))
+    scenes.put_wagon("W1")
+    _ = scenes.save_search(ann, "covered")
+    (busy, other) = if caller is :ann { (ann, admin()) } else { (admin(), ann) }
+    _ = tasks.all(
+      () => hold_locks(locks, 1s),
+      () => {
+        wait(100ms)
+        statuses = tasks.map_index(20, _ => busy.call(method, path, body).status())
+        expect statuses.count(status => status < 300) == if method == "DELETE" { 1 } else { 20 }
+        expect statuses.all(status => status < 300 or status == 404)
+      },
+      () => {
+        wait(300ms)
+        for client in [bo, other] {
+          expect client.with_timeout(300ms).get("/line-classes").end is :status(200)
+        }
+      },
+    )
+  })
+}
