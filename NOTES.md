@@ -13,6 +13,7 @@
 4. I'm never mailed the same wagon twice for one search.
 5. Each night I'm mailed every wagon that matches my search and hasn't been mailed for it.
 6. No other shipper sees my searches, changes them or gets their mail.
+7. No one caller can hold up everyone else's requests.
 
 ## Other rules
 - A line class can be changed but not removed, since saved searches may name it.

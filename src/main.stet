@@ -19,6 +19,7 @@ import ./nightly { Post }
 import ./nights { Nights }
 import ./searches
 import ./shippers
+import ./turns
 import ./wagons
 
 // Only `settle` forgets a mail that's past being a draft, so its claims cover the whole program.
@@ -81,6 +82,7 @@ pub fn main() {
         request => access.sign_in(request, admin_token),
         http.json_errors,
         router => add_routes(edit router, post),
+        order: turns.TakeTurns {},
       )
     }
   })

@@ -65,3 +65,32 @@ test "a caller's slow requests hold up nobody else, and each is answered in the 
     )
   })
 }
+
+test "a request that gets no turn in 30 s does nothing, and those that have begun keep their time" {
+  set_time_limit(2m)
+  with_server(() => {
+    _ = tasks.all(
+      () => hold_locks(["lock table fleet_lock"], 31s),
+      () => {
+        wait(100ms)
+        _ = tasks.map_index(3, n => scenes.put_class("c{n}"))
+      },
+      () => {
+        wait(200ms)
+        expect admin().post("/shippers", scenes.shipper_json("cy", "cy@example.com")).status()
+          == 503
+      },
+    )
+
+    expect admin().get("/shippers").int_at("items.size") == 0
+  })
+}
+
+test "a request that can't be run is refused as usual" {
+  with_server(() => {
+    expect admin().get("/wagons/%ff").status() == 400
+    expect admin().get("/trains").status() == 404
+    expect admin().patch("/wagons", "").status() == 405
+    expect scenarios.anonymous().get("/wagons").status() == 401
+  })
+}
