@@ -88,6 +88,31 @@ test "a class that changes while another program commits a wagon leaves no stale
   })
 }
 
+test "a serializable program can't commit a payload from a class's old limits" {
+  with_server(() => {
+    put_class("c4")
+    _ = tasks.all(
+      () => with db.Pool = db.new_pool(), db.Db = test_db.of_scene() {
+        db.serializable(tx => {
+          scenes.stay_busy(edit tx, 300ms)
+          tx.execute(sql.unchecked("""
+            insert into wagon values ('W1', 22000, 4, 14040, true, 'Leeds',
+              jsonb_build_object('c4', 58000), jsonb_build_object('c4', false))
+            """))
+        }) catch e {
+          expect e.code == raised
+        }
+      },
+      () => {
+        wait(100ms)
+        put_class("c4", kg_per_axle: 19_000)
+      },
+    )
+
+    expect find("payload_c4 > 54000") == []
+  })
+}
+
 test "an upgrade mends the payloads that were stored before they were checked" {
   rows: [Sql] = [
     "insert into line_class values ('a', 16000, 5000), ('c4', 20000, 8000)",
