@@ -113,6 +113,54 @@ test "a serializable program can't commit a payload from a class's old limits" {
   })
 }
 
+const fleet_changes: [Sql] = [
+  "insert into wagon values ('W2', 23000, 4, 14040, true, 'Leeds')",
+  "update wagon set tare_kg = 24000 where number = 'W1'",
+  "insert into line_class values ('a', 16000, 5000)",
+  "update line_class set kg_per_axle = 18000 where name = 'c4'",
+]
+
+// Another program reads the fleet, and 300 ms later makes a change, with the payloads that it sees.
+fn change_slowly(edit tx: db.Tx, change: Sql) {
+  scenes.stay_busy(edit tx, 300ms)
+  tx.execute(sql.unchecked(change))
+  tx.execute(sql.unchecked("""
+    update wagon set (payload_kg, unusable) = (
+      select jsonb_object_agg(class, kg), jsonb_object_agg(class, kg = 0)
+      from true_payload where true_payload.number = wagon.number)
+    where number in (select number from true_payload where not is_stored)
+    """))
+}
+
+// The other program tries again if it's told of a conflict, so both changes have to succeed.
+test "any change by another program, beside any by staff, leaves every payload true" {
+  (change, is_serializable, staff_change) = (each(fleet_changes), each(false, true), each(0..4))
+  with_server(() => {
+    put_class("c4")
+    put_wagon("W1")
+    _ = tasks.all(
+      () => with db.Pool = db.new_pool(), db.Db = test_db.of_scene() {
+        if is_serializable {
+          db.serializable(tx => change_slowly(edit tx, change))
+        } else {
+          db.read_committed(tx => change_slowly(edit tx, change))
+        }
+      },
+      () => {
+        wait(100ms)
+        match staff_change {
+          0 => put_wagon("W3")
+          1 => put_wagon("W1", WagonBody { axles: 2 })
+          2 => put_class("d4", kg_per_axle: 22_500)
+          else => put_class("c4", kg_per_meter: 4_000)
+        }
+      },
+    )
+
+    expect test_db.rows("select number, class from true_payload where not is_stored").is_empty()
+  })
+}
+
 test "an upgrade mends the payloads that were stored before they were checked" {
   rows: [Sql] = [
     "insert into line_class values ('a', 16000, 5000), ('c4', 20000, 8000)",
