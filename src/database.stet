@@ -153,5 +153,25 @@ pub Migrations is db.Schema {
           when (pg_trigger_depth() = 0) execute function keep_mailed_wagons()
         """,
     ).ignorable(),
+
+    // Above read committed, check_payloads sees the fleet as it was when its transaction began. So
+    // each change to the fleet writes the lock's row, and Postgres refuses a transaction that has
+    // missed one. `xmin` keeps that to one write, however many wagons change.
+    db.step(
+      "check_payloads_at_any_level",
+      """
+        create or replace function check_payloads() returns trigger language plpgsql as $$
+        begin
+          update fleet_lock set id = id where xmin <> pg_current_xact_id()::xid;
+          if tg_table_name = 'wagon' then
+            perform from true_payload where number = new.number and not is_stored;
+          else
+            perform from true_payload where class = new.name and not is_stored;
+          end if;
+          if found then raise 'a payload is missing or wrong'; end if;
+          return null;
+        end $$
+        """,
+    ).ignorable(),
   ]
 }
