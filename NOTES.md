@@ -20,4 +20,5 @@
 - A wagon is known by its number. It isn't mailed again if it changes, stops matching for a while, or is removed and added again, nor if the search is edited. A new search starts afresh.
 - A search with nothing new gets no mail. A mail lists at most 1,000 wagons, and the rest follow at once in further mails. After a full mail that's unconfirmed, they follow a quarter of an hour later.
 - A night that the server missed is made up for when it starts. A change of `MAIL_AT` applies to each search after its next run.
-- If the relay is down or defers a mail, the search is run again within about a quarter of an hour. If it refuses a mail outright, that waits for the next night. Either way, those wagons don't count as mailed.
+- If the relay is down or defers a mail, the search is run again within about a quarter of an hour. That includes most refusals, such as for spam or a sending limit. A mail that it refuses for a bad address or for its size waits for the next night. Either way, those wagons don't count as mailed.
+- A mail that's already on its way to the relay keeps its address and its wagons, even if the shipper or the search is edited just then.

@@ -155,10 +155,11 @@ test "a mail waits for a relay that's down" {
   })
 }
 
-test "a mail that the relay defers is sent that night" {
+test "a mail that the relay defers, or refuses without blaming it, is sent that night" {
+  status = each(451, 554)
   with_server(() => {
     ann = set_up_ann()
-    set_peer("smtp", :status(451))
+    set_peer("smtp", :status(status))
     _ = next_mails()
     expect statuses(ann).is_empty()
 
@@ -268,6 +269,20 @@ test "a mail is stopped if its search or its shipper is removed after it's draft
     scenes.execute(if is_shipper { "delete from shipper" } else { "delete from search" })
     wait(5s)
     expect next_mails().is_empty() and since.outgoing_calls("MAIL").is_empty()
+  })
+}
+
+test "a mail that's drafted keeps its address and its wagons, and the next has the new ones" {
+  with_server(() => {
+    _ = set_up_ann()
+    since = checkpoint()
+    freeze_at_draft(2s)
+    scenes.execute("update shipper set email = 'new@example.com'")
+    scenes.execute("update search set filter_text = 'not covered'")
+    wait(5s)
+    put_wagon("W3", WagonBody { covered: false })
+    _ = next_mails()
+    expect mails_to("ann", since) == [["W1", "W2"]] and mails_to("new", since) == [["W3"]]
   })
 }
 
