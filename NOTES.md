@@ -2,9 +2,11 @@
 
 ## Open questions about the spec
 - **Is a wagon that already matches when a search is saved "newly matching"?** Here it is. A wagon is new to a search until it has been mailed for it, so the first night lists every match.
-- **What if the mail relay takes a mail and never confirms it?** Sending it again might list its wagons twice, and the spec says never. So it isn't sent again, though it may not have arrived. The search's list of mails shows it as `unconfirmed`, with its wagons.
+- **What if the mail relay takes a mail and never confirms it?** Sending it again might list its wagons twice, and the spec says never. So it isn't sent again, though it may not have arrived. The search's list of mails shows it as `unconfirmed`, with its wagons. Nothing else tells the shipper, so a later mail could mention it.
+- **Who should hear that a mail is never accepted?** With a mistyped address, or a relay that calls the mail spam or too large, it's tried again for ever, and the search's later wagons wait behind it. The search's list of mails shows nothing, and only the log says so, without the relay's reason. Staff or the shipper could be shown the last failure instead.
 - **Is a wagon unusable if it has room for less than a kilogram?** Its tare is then just under the smaller limit, and its payload rounds down to zero. Here it's marked unusable too.
 - **May a shipper learn how many searches the others have saved?** All searches are numbered together, so the id of a new one gives that total away, though not whose they are or what they say. Hiding it would mean another kind of id, so it's left.
+- **How large will the fleet be?** At 100,000 wagons, the longest filter and the removal of the largest shipper each use over half of a request's 30 s (README.md). A fleet of twice that would need shorter filters or longer limits.
 
 ## Rules that must always hold
 1. A wagon's payload is the most whole kilograms that it can carry, and is never over the axle limit or the meter limit, less tare.
