@@ -1,12 +1,9 @@
 # Notes
 
 ## Open questions about the spec
-- **Is a wagon that already matches when a search is saved "newly matching"?** Here it is. A wagon is new to a search until it has been mailed for it, so the first night lists every match.
-- **What if the mail relay takes a mail and never confirms it?** Sending it again might list its wagons twice, and the spec says never. So it isn't sent again, though it may not have arrived. The search's list of mails shows it as `unconfirmed`, with its wagons. Nothing else tells the shipper, so a later mail could mention it.
-- **Who should hear that a mail is never accepted?** With a mistyped address, or a relay that calls the mail spam or too large, it's tried again for ever, and the search's later wagons wait behind it. The search's list of mails shows nothing, and only the log says so, without the relay's reason. Staff or the shipper could be shown the last failure instead.
-- **Is a wagon unusable if it has room for less than a kilogram?** Its tare is then just under the smaller limit, and its payload rounds down to zero. Here it's marked unusable too.
-- **May a shipper learn how many searches the others have saved?** All searches are numbered together, so the id of a new one gives that total away, though not whose they are or what they say. Hiding it would mean another kind of id, so it's left.
-- **How large will the fleet be?** At 100,000 wagons, the longest filter and the removal of the largest shipper each use over half of a request's 30 s (README.md). A fleet of twice that would need shorter filters or longer limits.
+- **Is a mail failing if the relay hangs up, stalls or talks nonsense partway through it?** It's tried again in a quarter of an hour, but the relay has neither refused nor deferred it. Here that counts as a relay that can't be reached, so `mail_failure` stays as it was, and only the log says so. An address on which the relay always stalls is therefore not shown.
+- **Does a relay that refuses the sender, or says that a sending limit is spent, turn away the service itself?** It uses the same codes as for one bad mail, so here it's shown as that search's failure. The service counts as turned away if that happens before a mail is offered, as with a bad login, or if the relay asks for a login (530).
+- **May staff read whatever the relay says?** `reason` is the relay's own words. If a relay quotes a mail's subject when it refuses it, staff and the log see the search's name.
 
 ## Rules that must always hold
 1. A wagon's payload is the most whole kilograms that it can carry, and is never over the axle limit or the meter limit, less tare.
@@ -14,13 +11,24 @@
 3. A search finds exactly the wagons that match it, with the payloads that today's wagons and line classes give.
 4. I'm never mailed the same wagon twice for one search.
 5. Each night I'm mailed every wagon that matches my search and hasn't been mailed for it.
-6. No other shipper sees my searches, changes them or gets their mail.
+6. No other shipper sees my searches, changes them or gets their mail, or learns anything of my mail or its failures.
 7. No one caller can hold up everyone else's requests.
+8. If the relay has turned down my search's latest mail, I can see that and why, and so can staff. Once my mail goes again, neither of us is told that it's failing.
+9. A failed mail loses none of my wagons.
 
 ## Other rules
+- The service is meant for up to 100,000 wagons. Nothing enforces that.
+- A wagon with less than a kilogram of room is unusable.
+- All searches are numbered together, so a search's id may give away how many there are in all.
+- A wagon is new to a search until it has been mailed for it, so the first night lists every match.
 - A line class can be changed but not removed, since saved searches may name it.
 - A wagon is known by its number. It isn't mailed again if it changes, stops matching for a while, or is removed and added again, nor if the search is edited. A new search starts afresh.
 - A search with nothing new gets no mail. A mail lists at most 1,000 wagons, and the rest follow at once in further mails. After a full mail that's unconfirmed, they follow a quarter of an hour later.
 - A night that the server missed is made up for when it starts. A change of `MAIL_AT` applies to each search after its next run.
 - If the relay is down or defers a mail, the search is run again within about a quarter of an hour. That includes most refusals, such as for spam or a sending limit. A mail that it refuses for a bad address or for its size waits for the next night. Either way, those wagons don't count as mailed.
 - A mail that's already on its way to the relay keeps its address and its wagons, even if the shipper or the search is edited just then.
+- When the relay refuses or defers a mail, its search gains a `mail_failure`, and the log gives the reason. The field goes when a mail for that search is sent or unconfirmed, or a run finds nothing to mail. Editing the search or the shipper doesn't clear it, and a relay that can't be reached, or that turns away the service itself, leaves it as it was.
+- If a server stops while it waits for the relay to confirm a mail, the field goes when that search is next run, which is as soon as a server takes it over.
+- A mail that's over the size that the relay announces is refused without being offered, so its `reason` is in the service's own words.
+- Staff see the latest `mail_failure` among each shipper's searches, and so that a mail was due. They aren't told which search it is.
+- A mail that the relay takes and never confirms isn't sent again, though it may not have arrived. While it's the newest in the search's list of mails, the search's next mail ends by pointing to that list. No mail is sent only to say so.
