@@ -13,3 +13,6 @@ limits src/main.stet
 
   // All mail goes through the nightly run, which records it first.
   only src/main, src/nightly may use server/mail
+
+  // Only the relay's connection is listened to, for the words of a refusal.
+  only src/nightly may use Net.implement

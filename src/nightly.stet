@@ -2,6 +2,7 @@
 // `write_draft`, `send` and `settle`, and no two runs of one search overlap.
 import error
 import filters
+import net { Net }
 import settings
 import smtp
 import sql { Row }
@@ -16,6 +17,7 @@ import ./letter { Letter }
 import ./mailed { MailRef }
 import ./matching
 import ./nights { Nights }
+import ./refusal
 
 pub type Post { pub relay: mail.Relay, pub sender: smtp.Address }
 
@@ -85,7 +87,7 @@ fn write_draft(owner: Owner, edit tx: Tx, search: Search, _was_cut_short: Bool) 
 }
 
 type Outcome = accepted | maybe_sent | deferred | refused
-data Attempt { mail: MailRef, outcome: Outcome, has_more: Bool, next_night: Moment }
+data Attempt { mail: MailRef, outcome: Outcome, reason: Text, has_more: Bool, next_night: Moment }
 
 fn send(post: Post, owner: Owner, draft: Draft) -> Attempt {
   // A draft is offered to the relay once, with its own words, for its own address alone.
@@ -118,8 +120,8 @@ fn send(post: Post, owner: Owner, draft: Draft) -> Attempt {
   }
 
   // The relay can't deliver the mail until this closure has returned true.
-  var is_draft = true
-  verdict = mail.try_send_smtp_if(post.relay, "{draft.mail.id}", message, () => {
+  var is_draft = true, listener = refusal.Listener()
+  verdict = offer(post.relay, "{draft.mail.id}", message, edit listener, () => {
     claim if succeeds and result { mailed.commit_to_sending(owner, draft.mail) returned true }
 
     is_draft = false
@@ -132,8 +134,28 @@ fn send(post: Post, owner: Owner, draft: Draft) -> Attempt {
   Attempt {
     mail: draft.mail,
     outcome: outcome_of(verdict),
+    reason: listener.reason() else describe(verdict),
     has_more: draft.has_more,
     next_night: draft.next_night,
+  }
+}
+
+// `confirm` is written outside this `with`, so the listener doesn't hear it talk to the database.
+fn offer(
+  relay: mail.Relay,
+  key: Str,
+  take message: smtp.Mail,
+  edit listener: refusal.Listener,
+  confirm: fn() -> Bool fails error.Error,
+) -> error.Verdict<Text> {
+  with Net = edit listener { mail.try_send_smtp_if(relay, key, message, confirm) }
+}
+
+// In the library's words, for when the relay had none.
+fn describe(verdict: error.Verdict<Text>) -> Text {
+  match verdict {
+    :done(_) => "the mail was accepted"
+    :outcome_unknown(why) | :retry(why) | :busy(why) | :give_up(why, _) => why.operator_message()
   }
 }
 
@@ -180,7 +202,9 @@ fn settle(owner: Owner, edit tx: Tx, found: Search?, attempt: Attempt) {
   }
 
   if attempt.outcome != :accepted {
-    tx.log_after_commit("the mail for search {search.id} ended as {attempt.outcome}")
+    tx.log_after_commit(
+      "the mail for search {search.id} ended as {attempt.outcome}: {attempt.reason}"
+    )
   }
 
   run_again_at(edit tx, owner, search, next_run(attempt, now(search)))

@@ -6,12 +6,13 @@ import server/db { Schema }
 import server/scenarios { Reply, TestClient, as_user, host, mail_relay_address }
 import server/test_db
 import ./database
+import ./fake_relay
 import ./main
 
 const admin_token: Str = "the-admin-token-for-tests"
 
-fn settings() -> List<Text> {
-  ["ADMIN_TOKEN={admin_token}", "SMTP={mail_relay_address("smtp")}", "MAIL_FROM=wagons@example.com"]
+fn settings(relay: Str) -> List<Text> {
+  ["ADMIN_TOKEN={admin_token}", "SMTP={relay}", "MAIL_FROM=wagons@example.com"]
 }
 
 pub fn with_server(scene: fn()) {
@@ -23,15 +24,26 @@ pub fn with_upgraded_server(migrations: Size, inserts: [Sql], scene: fn()) {
   test_db.run(
     main.main,
     database.Migrations.steps[..migrations],
-    settings: settings().map(text => text[..]),
+    settings: settings(mail_relay_address("smtp")).map(text => text[..]),
     inserts: inserts,
+    scene,
+  )
+}
+
+// The server's mail goes to fake_relay, and not to the peer "smtp".
+pub fn with_fake_relay(scene: fn()) {
+  test_db.run(
+    main.main,
+    database.Migrations.steps,
+    settings: settings(fake_relay.address).map(text => text[..]),
+    beside: fake_relay.serve,
     scene,
   )
 }
 
 // Starts a second copy, on a machine of its own, which knows the first one as "server".
 pub fn start_spare_server() {
-  arguments = "{settings().join(" ")} DATABASE_URL={test_db.url}"
+  arguments = "{settings(mail_relay_address("smtp")).join(" ")} DATABASE_URL={test_db.url}"
   host("spare").start_service(arguments.replace("127.0.0.1", "server"))
 }
 
