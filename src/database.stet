@@ -173,5 +173,8 @@ pub Migrations is db.Schema {
         end $$
         """,
     ).ignorable(),
+
+    // If an older build mails a search meanwhile, its next run by this one clears the failure.
+    db.step("add_mail_failure", "alter table search add column mail_failure jsonb").ignorable(),
   ]
 }

@@ -1,7 +1,10 @@
 // What shippers, staff and the log are told when the relay turns a mail down.
-import server/scenarios { TestClient, checkpoint, day, kill, move_clock, start, wait }
+import json
+import server/scenarios { TestClient, becomes_true, checkpoint, day, kill, move_clock, start, wait }
 import ./fake_relay { FakeRelay, Relay, Rule, Stage }
-import ./scenes { add_shipper, put_class, put_wagon, save_search, with_fake_relay }
+import ./scenes {
+  add_shipper, admin, put_class, put_wagon, save_search, search_json, shipper_json, with_fake_relay,
+}
 
 with scenarios, Relay = FakeRelay()
 
@@ -24,6 +27,211 @@ fn pass(time: Duration) {
 // Each mail that has arrived, as its address and its wagons.
 fn delivered() -> List<Text> {
   Relay.delivered.map(mail => "{mail.to} {mail.wagons.join(" ")}")
+}
+
+// An item's `mail_failure`, which has to be four values or left out.
+fn failure_in(item: Str) -> Failure? {
+  if not item.contains("mail_failure") { return none }
+  json.decode_strict<Failure>(json.parse(item).at("mail_failure").json())
+}
+
+// It has to be the same in the shipper's list.
+fn failure_of(shipper: TestClient, id: Int = 1) -> Failure? {
+  search = shipper.get("/searches/{id}")
+  expect search.status() == 200 and shipper.get("/searches").body.contains(search.body)
+  failure_in(search.body)
+}
+
+fn expect_failure(shipper: TestClient, outcome: Outcome, reason: Str) -> Failure {
+  failure = failure_of(shipper) else panic("the search has no mail_failure")
+  expect (failure.outcome, failure.reason) == (outcome, reason)
+  failure
+}
+
+const no_such_user: Str = "550 5.1.1 no such user"
+const spam: Str = "554 5.7.1 looks like spam"
+
+// The relay refuses Ann's address from now on, and a night passes.
+fn refuse_ann(ann: TestClient) -> Failure {
+  Relay.follow(Rule { stage: :recipient, words: no_such_user, to: "ann@example.com" })
+  night = Clock.now() + day
+  pass(day)
+  failure = expect_failure(ann, :refused, no_such_user)
+  expect night <= failure.at <= Clock.now()
+  failure
+}
+
+test "a mistyped address is shown until mail gets through, and loses no wagon" {
+  with_ann(ann => {
+    bo = add_shipper("bo")
+    _ = save_search(bo, "covered")
+    first = refuse_ann(ann)
+    expect first.since == first.at
+    expect ann.get("/searches/1/mails").int_at("items.size") == 0
+    expect delivered() == ["bo@example.com W1"] and failure_of(bo, 2) is none
+
+    put_wagon("W2")
+    second = refuse_ann(ann)
+    expect second.since == first.since and day <= second.at - first.at <= day + 10s
+
+    expect admin().put("/shippers/1", shipper_json("ann", "ann@example.org")).status() == 204
+    expect ann.put("/searches/1", search_json("covered")).status() == 204
+    expect failure_of(ann) == second
+
+    pass(day)
+    expect delivered()[2..] == ["ann@example.org W1 W2"] and failure_of(ann) is none
+  })
+}
+
+test "a mail that's called spam is shown as deferred, until it goes a quarter of an hour later" {
+  with_ann(ann => {
+    Relay.follow(Rule { stage: :last_line, words: spam })
+    pass(day)
+    _ = expect_failure(ann, :deferred, spam)
+
+    Relay.follow(none)
+    pass(15m)
+    expect delivered() == ["ann@example.com W1"] and failure_of(ann) is none
+  })
+}
+
+test "a later failure replaces all but `since`, even if it comes after the mail's last line" {
+  with_ann(ann => {
+    first = refuse_ann(ann)
+    Relay.follow(Rule { stage: :last_line, words: spam })
+    pass(day)
+    second = expect_failure(ann, :deferred, spam)
+    expect second.since == first.since and second.at > first.at
+  })
+}
+
+test "a run that finds nothing clears the failure, and the next one starts afresh" {
+  with_ann(ann => {
+    first = refuse_ann(ann)
+    expect admin().delete("/wagons/W1").status() == 204
+    Relay.follow(none)
+    pass(day)
+    expect delivered().is_empty() and failure_of(ann) is none
+
+    put_wagon("W1")
+    second = refuse_ann(ann)
+    expect second.since == second.at and second.since > first.since
+  })
+}
+
+test "a mail from before the failure doesn't clear it" {
+  last_answer = each(some(copy "250 ok"), none)
+  with_ann(ann => {
+    Relay.follow(Rule { stage: :last_line, words: last_answer })
+    pass(day)
+    put_wagon("W2")
+    first = refuse_ann(ann)
+    expect refuse_ann(ann).since == first.since
+  })
+}
+
+test "an unconfirmed mail clears the failure" {
+  with_ann(ann => {
+    _ = refuse_ann(ann)
+    Relay.follow(Rule { stage: :last_line, words: none })
+    pass(day)
+    expect ann.get("/searches/1/mails").text_at("items.0.status") == "unconfirmed"
+    expect failure_of(ann) is none
+  })
+}
+
+test "so does one that a crash left unconfirmed, even if the relay then turns the service away" {
+  with_ann(ann => {
+    _ = refuse_ann(ann)
+    Relay.follow(Rule { stage: :last_line, words: "250-and then silence" })
+    pass(day)
+    kill()
+    Relay.follow(Rule { stage: :greeting, words: "554 go away" })
+    scenes.execute("""
+      insert into wagon select 'W2', tare_kg, axles, length_mm, covered, depot, payload_kg, unusable
+      from wagon
+      """)
+    start([])
+    expect ann.get("/searches/1/mails").text_at("items.0.status") == "unconfirmed"
+    expect becomes_true(1m, () => failure_of(ann) is none)
+  })
+}
+
+test "a failure outlasts a restart and a relay that can't be reached" {
+  with_ann(ann => {
+    first = refuse_ann(ann)
+    kill()
+    start(["SMTP=127.0.0.1:2526"])
+    since = checkpoint()
+    pass(day)
+    expect since.was_logged("the relay") and failure_of(ann) == first
+  })
+}
+
+const other_troubles: List<Rule> = [
+  Rule { stage: :greeting, words: "554 go away" },
+  Rule { stage: :sign_in, words: "535 5.7.8 wrong password" },
+  Rule { stage: :sender, words: "530 5.7.0 sign in first" },
+  Rule { stage: :last_line, words: "530 5.7.0 sign in first" },
+  Rule { stage: :recipient, words: none },
+  Rule { stage: :recipient, words: "nonsense" },
+  Rule { stage: :body, words: none },
+]
+
+test "a relay that's lost, or that turns away the service itself, leaves the field as it was" {
+  (trouble, was_failing) = (each(other_troubles), each(false, true))
+  with_ann(ann => {
+    kill()
+    start(["SMTP_LOGIN=wagons:hunter2@127.0.0.1"])
+    before = if was_failing { some(refuse_ann(ann)) } else { none }
+    Relay.follow(copy trouble)
+    since = checkpoint()
+    pass(day)
+    expect since.was_logged("the relay") or since.was_logged("ended as deferred")
+    expect failure_of(ann) == before and delivered().is_empty()
+  })
+}
+
+test "a long reply with a NUL gives one short line, and the search waits for the next night" {
+  start_of_reply = "550-5.1.1 no\u{0}such user\r\n" + "550-{"x".repeat(394)}\r\n".repeat(4) + "550 "
+  reply = start_of_reply.pad_end(2_000, 'y')
+  with_ann(ann => {
+    Relay.follow(Rule { stage: :recipient, words: copy reply })
+    pass(day)
+    _ = expect_failure(ann, :refused, "550 5.1.1 no such user {"x".repeat(394)} {"x".repeat(82)}")
+
+    Relay.follow(none)
+    pass(1h)
+    expect delivered().is_empty()
+    pass(day)
+    expect delivered() == ["ann@example.com W1"]
+  })
+}
+
+// The library gives up on these, and has the mail tried again.
+test "a refusal that's too long to read is shown too" {
+  reply = each("550 {"x".repeat(50_000)}", "550-x\r\n".repeat(5_000))
+  with_ann(ann => {
+    Relay.follow(Rule { stage: :recipient, words: copy reply })
+    pass(day)
+    expect failure_of(ann) is some(failure)
+      and failure.outcome == :deferred
+      and failure.reason.starts_with("550 x")
+
+    Relay.follow(none)
+    pass(15m)
+    expect delivered() == ["ann@example.com W1"]
+  })
+}
+
+test "a mail that's over the size that the relay announces is shown as refused" {
+  with_fake_relay(() => {
+    scenes.insert_wagons(1_000)
+    ann = add_shipper("ann")
+    _ = save_search(ann, "covered")
+    pass(day)
+    _ = expect_failure(ann, :refused, "the mail was refused (552 5.3.4 at sender)")
+  })
 }
 
 test "the log gives the relay's reason, at whichever stage it's given" {

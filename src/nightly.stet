@@ -13,6 +13,7 @@ import server/jobs_sql
 import server/mail
 import server/row
 import ./access
+import ./failures
 import ./letter { Letter }
 import ./mailed { MailRef }
 import ./matching
@@ -69,10 +70,12 @@ fn write_draft(owner: Owner, edit tx: Tx, search: Search, _was_cut_short: Bool) 
   next_night = settings.Given<Nights>.get().next_after(now(search))
 
   mailed.forget_drafts(edit tx, owner, search.id)
+  failures.clear_if_mailed_since(edit tx, owner, search.id)
   filter = filters.parse(search.filter_text)
   wanted = db.PageRequest { limit: wagons_per_mail }
   page = matching.find(edit tx, mailed.wagons_not_mailed(owner, search.id), filter, wanted)
   if page.items.is_empty() {
+    failures.clear(edit tx, owner, search.id)
     run_again_at(edit tx, owner, search, next_night)
     return none
   }
@@ -87,7 +90,15 @@ fn write_draft(owner: Owner, edit tx: Tx, search: Search, _was_cut_short: Bool) 
 }
 
 type Outcome = accepted | maybe_sent | deferred | refused
-data Attempt { mail: MailRef, outcome: Outcome, reason: Text, has_more: Bool, next_night: Moment }
+
+data Attempt {
+  mail: MailRef,
+  outcome: Outcome,
+  reason: Text,
+  was_told_to_wait: Bool,  // A mail is also deferred if the relay is lost, or the draft has gone.
+  has_more: Bool,
+  next_night: Moment,
+}
 
 fn send(post: Post, owner: Owner, draft: Draft) -> Attempt {
   // A draft is offered to the relay once, with its own words, for its own address alone.
@@ -131,10 +142,12 @@ fn send(post: Post, owner: Owner, draft: Draft) -> Attempt {
   // Failing slows every search down until the relay is back. The next run forgets the draft.
   if is_draft and verdict is :busy(reason) { fail copy reason }
 
+  words = listener.reason()
   Attempt {
     mail: draft.mail,
     outcome: outcome_of(verdict),
-    reason: listener.reason() else describe(verdict),
+    was_told_to_wait: verdict is :retry(_) and words is not none,  // `:busy` is about the service.
+    reason: words else describe(verdict),
     has_more: draft.has_more,
     next_night: draft.next_night,
   }
@@ -199,6 +212,14 @@ fn settle(owner: Owner, edit tx: Tx, found: Search?, attempt: Attempt) {
     :accepted => mailed.confirm(edit tx, owner, attempt.mail)
     :maybe_sent => {}
     :deferred | :refused => mailed.forget(edit tx, owner, attempt.mail)
+  }
+
+  match attempt.outcome {
+    :accepted | :maybe_sent => failures.clear(edit tx, owner, search.id)
+    :refused => failures.record(edit tx, owner, search.id, :refused, attempt.reason)
+    :deferred => if attempt.was_told_to_wait {
+      failures.record(edit tx, owner, search.id, :deferred, attempt.reason)
+    }
   }
 
   if attempt.outcome != :accepted {

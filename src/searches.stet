@@ -10,6 +10,7 @@ import server/owned
 import server/row
 import server/verbs { Verbs }
 import ./access { Shipper }
+import ./failures { Failure }
 import ./mailed
 import ./matching
 import ./names { Name }
@@ -31,7 +32,7 @@ type FilterText = Text where not it.is_blank() and it.size <= 4_000, "must have 
 
 data Details is Json { name: Name, filter: FilterText }
 data Added is Json, Row { id: Int }
-data Search is Json { id: Int, name: Text, filter: Text }
+data Search is Json { id: Int, name: Text, filter: Text, mail_failure: json.AsText<Failure>? }
 Search is Row { filter as "filter_text" }
 
 fn list_searches(me: Shipper, edit tx: Tx, paging: owned.Wanted<100>) -> Page<Search> {
