@@ -2,6 +2,7 @@
 // functions, and the library adds the owner's condition, so a handler can't forget it.
 
 import error
+import json
 import keys
 import sql { Row }
 import server/auth { Owner }
@@ -11,6 +12,7 @@ import server/owned
 import server/row
 import server/tables
 import server/verbs
+import ./failures { Failure }
 
 // ## Callers
 
@@ -75,6 +77,16 @@ Searches is tables.OfMember {
 }
 
 pub fn own_searches(owner: Owner) -> sql.Writable<Searches> { Searches.writable(owner) }
+
+pub data MailFailure is Row { shipper_id: Int, mail_failure: json.AsText<Failure> }
+
+// These two columns are all that staff can reach of anyone's searches.
+pub fn mail_failures_for_staff(staff: Staff<Text>) -> sql.Rows<MailFailure> {
+  """
+    select shipper_id, mail_failure from {Searches.whole().for_staff(staff)}
+    where mail_failure is not null
+    """
+}
 
 // Everyone's, with no caller. package.stet lets only nightly.stet call this.
 pub fn searches_for_job() -> owned.Due<Searches, auth.MemberMarker> {

@@ -1,6 +1,9 @@
 // What shippers, staff and the log are told when the relay turns a mail down.
 import json
-import server/scenarios { TestClient, becomes_true, checkpoint, day, kill, move_clock, start, wait }
+import server/scenarios {
+  TestClient, anonymous, becomes_true, checkpoint, day, kill, move_clock, start, wait,
+}
+import server/two_worlds
 import ./fake_relay { FakeRelay, Relay, Rule, Stage }
 import ./scenes {
   add_shipper, admin, put_class, put_wagon, save_search, search_json, shipper_json, with_fake_relay,
@@ -42,10 +45,19 @@ fn failure_of(shipper: TestClient, id: Int = 1) -> Failure? {
   failure_in(search.body)
 }
 
+fn shown_to_staff(shipper_id: Int = 1) -> Failure? {
+  failure_in(admin().get("/shippers").json_at("items.{shipper_id - 1}"))
+}
+
+// For a shipper with one search, so staff have to see the same.
 fn expect_failure(shipper: TestClient, outcome: Outcome, reason: Str) -> Failure {
   failure = failure_of(shipper) else panic("the search has no mail_failure")
-  expect (failure.outcome, failure.reason) == (outcome, reason)
+  expect (failure.outcome, failure.reason) == (outcome, reason) and shown_to_staff() == failure
   failure
+}
+
+fn is_clear(shipper: TestClient) -> Bool {
+  failure_of(shipper) is none and shown_to_staff() is none
 }
 
 const no_such_user: Str = "550 5.1.1 no such user"
@@ -69,6 +81,7 @@ test "a mistyped address is shown until mail gets through, and loses no wagon" {
     expect first.since == first.at
     expect ann.get("/searches/1/mails").int_at("items.size") == 0
     expect delivered() == ["bo@example.com W1"] and failure_of(bo, 2) is none
+    expect shown_to_staff(2) is none
 
     put_wagon("W2")
     second = refuse_ann(ann)
@@ -76,10 +89,10 @@ test "a mistyped address is shown until mail gets through, and loses no wagon" {
 
     expect admin().put("/shippers/1", shipper_json("ann", "ann@example.org")).status() == 204
     expect ann.put("/searches/1", search_json("covered")).status() == 204
-    expect failure_of(ann) == second
+    expect failure_of(ann) == second and shown_to_staff() == second
 
     pass(day)
-    expect delivered()[2..] == ["ann@example.org W1 W2"] and failure_of(ann) is none
+    expect delivered()[2..] == ["ann@example.org W1 W2"] and is_clear(ann)
   })
 }
 
@@ -91,7 +104,7 @@ test "a mail that's called spam is shown as deferred, until it goes a quarter of
 
     Relay.follow(none)
     pass(15m)
-    expect delivered() == ["ann@example.com W1"] and failure_of(ann) is none
+    expect delivered() == ["ann@example.com W1"] and is_clear(ann)
   })
 }
 
@@ -111,7 +124,7 @@ test "a run that finds nothing clears the failure, and the next one starts afres
     expect admin().delete("/wagons/W1").status() == 204
     Relay.follow(none)
     pass(day)
-    expect delivered().is_empty() and failure_of(ann) is none
+    expect delivered().is_empty() and is_clear(ann)
 
     put_wagon("W1")
     second = refuse_ann(ann)
@@ -130,13 +143,72 @@ test "a mail from before the failure doesn't clear it" {
   })
 }
 
+test "staff see the failure of the search that's left, and nothing else of it" {
+  with_ann(ann => {
+    _ = save_search(ann, "covered = true")
+    Relay.follow(Rule { stage: :recipient, words: no_such_user })
+    pass(day)
+    [some(first), some(second)] = [failure_of(ann, 1), failure_of(ann, 2)] else panic("both failed")
+    (later, other) = if first.at > second.at { (1, second) } else { (2, first) }
+    expect ann.delete("/searches/{later}").status() == 204
+    entry = json.object().put("id", 1).put("name", "ann").put("email", "ann@example.com")
+    expect admin().get("/shippers").json_at("items.0") == entry.put("mail_failure", other).finish()
+
+    expect ann.delete("/searches/{3 - later}").status() == 204
+    expect shown_to_staff() is none
+  })
+}
+
+// The third search has no mail, and so no failure.
+test "staff see a shipper's latest failure, whichever search has it" {
+  latest = each(1, 2)
+  with_ann(ann => {
+    for filter in ["covered", "not covered"] { _ = save_search(ann, filter) }
+    Relay.follow(Rule { stage: :recipient, words: no_such_user })
+    pass(day)
+
+    Relay.follow(Rule { stage: :last_line, words: spam })
+    scenes.execute(
+      if latest == 1 {
+        "update search set due_at = now() where id = 1"
+      } else {
+        "update search set due_at = now() where id = 2"
+      }
+    )
+
+    pass(1m)
+    expect failure_of(ann, 3 - latest) is some(earlier) and earlier.reason == no_such_user
+    expect failure_of(ann, latest) is some(later) and later.reason == spam
+    expect shown_to_staff() == failure_of(ann, latest)
+  })
+}
+
+test "Bo can't tell that Ann's mail is failing" {
+  set_time_limit(5m)
+  two_worlds.run(with_fake_relay, worlds => {
+    (ann, bo) = (add_shipper("ann"), add_shipper("bo"))
+    put_wagon("W1")
+    _ = save_search(ann, "covered")
+    _ = save_search(bo, "covered")
+    Relay.follow(Rule { stage: :recipient, words: no_such_user, to: "typo@example.com" })
+    _ = worlds.secretly(
+      owner: ann,
+      outsiders: [bo, anonymous()],
+      () => admin().put("/shippers/1", shipper_json("ann", "typo@example.com")),
+    )
+
+    pass(day)
+    expect (failure_of(ann) is none) == delivered().has("ann@example.com W1")
+  })
+}
+
 test "an unconfirmed mail clears the failure" {
   with_ann(ann => {
     _ = refuse_ann(ann)
     Relay.follow(Rule { stage: :last_line, words: none })
     pass(day)
     expect ann.get("/searches/1/mails").text_at("items.0.status") == "unconfirmed"
-    expect failure_of(ann) is none
+    expect is_clear(ann)
   })
 }
 
@@ -153,7 +225,7 @@ test "so does one that a crash left unconfirmed, even if the relay then turns th
       """)
     start([])
     expect ann.get("/searches/1/mails").text_at("items.0.status") == "unconfirmed"
-    expect becomes_true(1m, () => failure_of(ann) is none)
+    expect becomes_true(1m, () => is_clear(ann))
   })
 }
 

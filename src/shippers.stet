@@ -9,6 +9,7 @@ import server/owned
 import server/row
 import server/verbs { Verbs }
 import ./access
+import ./failures { Failure }
 import ./names { Name }
 
 pub fn add_routes(edit router: http.Router<Text>) {
@@ -25,10 +26,19 @@ type Email = Text where smtp.Address.parse(it) is not none, "must be an email ad
 
 data Details is Json { name: Name, email: Email }
 data Added is Json, Row { id: Int }
-data Account is Json, Row { id: Int, name: Text, email: Text }
+data Account is Json, Row { id: Int, name: Text, email: Text, mail_failure: json.AsText<Failure>? }
 
+// Each has the latest failure among their searches. A tie always goes the same way.
 fn list_shippers(staff: Staff<Text>, paging: owned.Wanted<100>) -> Page<Account> {
-  db.page<Account>(access.shippers_for_staff(staff), "id", paging.page())
+  accounts: sql.Rows<Account> = """
+    select shipper.id, shipper.name, shipper.email, (
+      select failing.mail_failure from {access.mail_failures_for_staff(staff)} failing
+      where failing.shipper_id = shipper.id
+      order by (failing.mail_failure ->> 'at')::timestamptz desc, failing.mail_failure limit 1
+    ) as mail_failure
+    from {access.shippers_for_staff(staff)}
+    """
+  db.page<Account>(accounts, "id", paging.page())
 }
 
 fn add_shipper(staff: Staff<Text>, edit tx: Tx, new: Details) -> Created<Added> {
