@@ -73,3 +73,8 @@ pub fn history(edit tx: Tx, owner: Owner, search_id: Int, wanted: db.PageRequest
     """
   tx.page<Entry>(entries, "written_at desc, id desc", wanted)
 }
+
+pub fn is_newest_unconfirmed(edit tx: Tx, owner: Owner, search_id: Int) -> Bool {
+  newest = history(edit tx, owner, search_id, db.PageRequest { limit: 1 })
+  newest.items.any(entry => entry.status == :unconfirmed)
+}

@@ -50,7 +50,7 @@ fn write_draft(owner: Owner, edit tx: Tx, search: Search, _was_cut_short: Bool) 
   claim if succeeds and result is some(draft) {
     any matching.find(_, _, _, _) returned found {
       draft.has_more == (found.next is not none)
-        and (any letter.write(_, _, wagons) returned written {
+        and (any letter.write(_, _, wagons, _) returned written {
           identical(wagons, found.items[..]) and written == draft.letter
         })
         and any mailed.add_draft(_, _, search_id, numbers) returned added {
@@ -80,10 +80,16 @@ fn write_draft(owner: Owner, edit tx: Tx, search: Search, _was_cut_short: Bool) 
     return none
   }
 
+  is_in_doubt = mailed.is_newest_unconfirmed(edit tx, owner, search.id)
   Draft {
     mail: mailed.add_draft(edit tx, owner, search.id, page.items.map(letter.number_of)),
     email: row.required(tx.one<Text>("select email from {access.own_account(owner)}")),
-    letter: letter.write(search.name, filter, page.items),
+    letter: letter.write(
+      search.name,
+      filter,
+      page.items,
+      if is_in_doubt { search.id } else { none },
+    ),
     has_more: page.next is not none,
     next_night,
   }

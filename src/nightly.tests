@@ -197,6 +197,60 @@ test "a mail that the relay takes and doesn't confirm isn't sent again" {
   })
 }
 
+// Lets a day pass, and returns the lines of Ann's one mail, after its heading.
+fn next_lines() -> List<Text> {
+  since = checkpoint()
+  expect next_mails().size == 1
+  since.outgoing_calls("MAIL")[0].body.lines()[2..].map(line => copy line)
+}
+
+fn doubt(search_id: Int) -> Text {
+  "An earlier mail for this search may not have arrived. "
+    + "Its wagons are listed at /searches/{search_id}/mails."
+}
+
+test "the mail after an unconfirmed one mentions it, and the one after that doesn't" {
+  with_server(() => {
+    ann = add_shipper("ann")
+    put_class("c4")
+    put_wagon("W1")
+    _ = save_search(ann, "payload_c4 >= 58000")
+    set_peer("smtp", :drop)
+    expect next_lines() == ["W1: Leeds, covered, 58000 kg on c4"]
+    expect statuses(ann) == ["unconfirmed"] and not ann.get("/searches/1").contains("mail_failure")
+
+    set_peer("smtp", :ok)
+    expect next_mails().is_empty()
+
+    put_wagon("W2")
+    expect next_lines() == ["W2: Leeds, covered, 58000 kg on c4", "", doubt(1)]
+    expect statuses(ann) == ["sent", "unconfirmed"]
+
+    put_wagon("W3")
+    expect next_lines() == ["W3: Leeds, covered, 58000 kg on c4"]
+  })
+}
+
+test "an unconfirmed mail is mentioned by its own search alone, even after a refusal" {
+  with_server(() => {
+    ann = add_shipper("ann")
+    for filter in ["not covered", "covered"] { _ = save_search(ann, filter) }
+    put_wagon("W1")
+    set_peer("smtp", :drop)
+    _ = next_mails()
+
+    set_peer("smtp", :ok)
+    put_wagon("W2", WagonBody { covered: false })
+    expect next_lines() == ["W2: Leeds, open"]
+
+    put_wagon("W3")
+    set_peer("smtp", :status(550))
+    _ = next_mails()
+    set_peer("smtp", :ok)
+    expect next_lines() == ["W3: Leeds, covered", "", doubt(2)]
+  })
+}
+
 test "the wagons that didn't fit in an unconfirmed mail follow after a quarter of an hour" {
   with_server(() => {
     scenes.insert_wagons(1_001)
