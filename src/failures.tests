@@ -306,6 +306,25 @@ test "a mail that's over the size that the relay announces is shown as refused" 
   })
 }
 
+test "whatever else fails, a refusal is shown, and loses no wagon" {
+  set_time_limit(5m)
+  with_ann(ann => {
+    Relay.follow(Rule { stage: :recipient, words: no_such_user })
+    simulate(() => {
+      move_clock(day)
+      wait(3s)
+    })
+
+    move_clock(20m)
+    expect becomes_true(2m, () => failure_of(ann) is not none)
+    _ = expect_failure(ann, :refused, no_such_user)
+
+    Relay.follow(none)
+    pass(day)
+    expect delivered() == ["ann@example.com W1"] and is_clear(ann)
+  })
+}
+
 test "the log gives the relay's reason, at whichever stage it's given" {
   stage = each(Stage.sender, :recipient, :body, :last_line)
   with_ann(_ => {

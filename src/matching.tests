@@ -2,7 +2,10 @@
 // each payload from SPEC.md's words when it's asked.
 import filters
 import json
-import server/scenarios { TestClient, checkpoint, day, kill, move_clock, start, wait }
+import server/scenarios {
+  PeerResponse, TestClient, checkpoint, day, kill, move_clock, set_peer, start, wait,
+}
+import ./failures { Failure }
 import ./scenes { WagonBody }
 
 with scenarios
@@ -228,6 +231,9 @@ test "a change to any one field of a wagon or a class is shown" {
 
 type Shipper = ann | bo
 
+// What the relay does with all of one night's mail.
+type Relay = accepts | refuses | never_confirms
+
 type Step =
   | fleet(Change)
   | save(Shipper, Condition)
@@ -235,10 +241,27 @@ type Step =
   | remove_search(Three)
   | move_shipper(Shipper)
   | restart
-  | night
+  | night(Relay)
 
 // `mails` has the wagons of each mail that it has had, oldest first.
-data Search { id: Int, owner: Shipper, filter: Text, mails: List<List<Text>> = [] }
+data Search {
+  id: Int,
+  owner: Shipper,
+  filter: Text,
+  mails: List<List<Text>> = [],
+  is_newest_unconfirmed: Bool = false,
+  failed_days: List<Moment> = [],  // since it last had no failure
+}
+
+// The days of a failure's `since` and `at`.
+fn Search.failure(self) -> (Moment, Moment)? { (try @failed_days.first(), try @failed_days.last()) }
+
+data Shown is json.Json { id: Int, name: Text, filter: Text, mail_failure: Failure? }
+data Entry is json.Json { mail_failure: Failure? }
+
+fn days_of(failure: Failure?) -> (Moment, Moment)? {
+  failure.map(shown => (shown.since.round_down(day), shown.at.round_down(day)))
+}
 
 // The lists are by shipper.
 type Service {
@@ -281,7 +304,7 @@ fn Service.take_step(edit self, step: Step) {
       kill()
       start([])
     }
-    :night => @pass_night()
+    :night(relay) => @pass_night(relay)
   }
 }
 
@@ -303,21 +326,43 @@ fn Model.line(self, number: Str, filter: Str) -> Text {
 }
 
 // Compares all the mail of one night: its address, the search that it names, and each wagon's line.
-fn Service.pass_night(edit self) {
+fn Service.pass_night(edit self, relay: Relay) {
   var expected = List<(Text, Text, List<Text>)>()
   for edit search in @searches {
     new = @fleet.find(search.filter)
       .filter(number => not search.mails.any(mail => mail.has(number)))
+    if new.is_empty() or relay != :refuses { search.failed_days.clear() }
     if new.is_empty() { continue }
+    if relay == :refuses {
+      search.failed_days.push((Clock.now() + day).round_down(day))
+      continue
+    }
+
     subject = "{new.size} new wagon{if new.size == 1 { "" } else { "s" }} for {search.owner.name}"
-    lines = new.map(number => @fleet.line(number, search.filter))
+    var lines = new.map(number => @fleet.line(number, search.filter))
+    if search.is_newest_unconfirmed {
+      lines.push("")
+      lines.push(
+        "An earlier mail for this search may not have arrived. Its wagons are listed at /searches/{search.id}/mails."
+      )
+    }
+
     expected.push((@addresses[Int(search.owner)], subject, lines))
     search.mails.push(new)
+    search.is_newest_unconfirmed = relay == :never_confirms
   }
 
+  response: PeerResponse = match relay {
+    :accepts => :ok
+    :refuses => :status(550)
+    :never_confirms => :drop
+  }
+
+  set_peer("smtp", response, optional: true)
   since = checkpoint()
   move_clock(day)
   wait(5s)
+  if relay == :refuses { return }
   var mailed = List<(Text, Text, List<Text>)>()
   for address in @addresses {
     for call in since.outgoing_calls("MAIL {address}") {
@@ -333,13 +378,18 @@ fn Service.check_searches(self) {
   for shipper in Shipper.all {
     client = @clients[Int(shipper)]
     own = @searches.filter(search => search.owner == shipper)
-    expect items(client, "/searches") == own.map(search => {
-      json.object()
-        .put("id", search.id)
-        .put("name", shipper.name)
-        .put("filter", search.filter)
-        .finish()
-    })
+    listed_searches = items(client, "/searches")
+    shown = listed_searches.map(item => json.decode_strict<Shown>(item))
+    expect listed_searches == shown.map(search => json.encode(search))
+    expect shown.map(
+      search => (search.id, search.name[..], search.filter[..], days_of(search.mail_failure))
+    ) == own.map(search => (search.id, shipper.name, search.filter[..], search.failure()))
+
+    entry = scenes.admin().get("/shippers").json_at("items.{Int(shipper)}")
+    for_staff = json.decode<Entry>(entry).mail_failure
+    failing = shown.filter_map(search => copy search.mail_failure)
+    expect for_staff?.at == failing.map(failure => failure.at).max()
+    expect failing.is_empty() or failing.any(failure => for_staff == failure)
 
     for search in own {
       expect items(client, "/searches/{search.id}/wagons")
@@ -356,7 +406,8 @@ fn compare_with_model(first: [Shape], rounds: [List<Step>]) {
     var service = Service.new(first)
     for steps in rounds {
       for step in steps { service.take_step(step) }
-      service.pass_night()
+      service.check_searches()
+      service.pass_night(:accepts)
       service.check_searches()
     }
   })
@@ -388,7 +439,7 @@ test "two shippers' searches agree with the model through each kind of step" {
       [:fleet(:put_class(:c4, :d4)), :move_shipper(:ann), :restart],
       [
         :fleet(:remove_wagon(0)),
-        :night,
+        :night(:accepts),
         :fleet(:put_wagon(0, light)),
         :fleet(:put_wagon(1, light)),
       ],
@@ -398,6 +449,8 @@ test "two shippers' searches agree with the model through each kind of step" {
         :remove_search(2),
         :save(:bo, either),
       ],
+      [:save(:ann, roomy), :night(:refuses), :save(:ann, either), :restart, :night(:refuses)],
+      [:save(:bo, roomy), :night(:never_confirms), :fleet(:put_wagon(3, light)), :night(:refuses)],
     ],
   )
 }

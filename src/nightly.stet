@@ -66,6 +66,9 @@ fn write_draft(owner: Owner, edit tx: Tx, search: Search, _was_cut_short: Bool) 
     any matching.find(_, _, _, _) returned found { found.items.is_empty() }
   }
 
+  // A failure is cleared if there's nothing to mail.
+  claim if succeeds and result is none { failures.clear(search_id: search.id) returned _ }
+
   // This counts from before the wagons are read, so that a run that ends late skips no night.
   next_night = settings.Given<Nights>.get().next_after(now(search))
 
@@ -127,6 +130,9 @@ fn send(post: Post, owner: Owner, draft: Draft) -> Attempt {
         result.outcome == outcome_of(answer)
       }
   }
+
+  // Trouble with the service itself is never put down to this mail.
+  claim if succeeds and result.was_told_to_wait { mail.try_send_smtp_if returned :retry(_) }
 
   address = smtp.Address.parse(draft.email) else panic("an address is checked before it's saved")
   message = smtp.Mail {
@@ -202,6 +208,29 @@ fn settle(owner: Owner, edit tx: Tx, found: Search?, attempt: Attempt) {
   claim before mailed.confirm(_, _, sent) { sent == attempt.mail and attempt.outcome is :accepted }
   claim if succeeds and found is not none and attempt.outcome is :accepted {
     mailed.confirm returned _
+  }
+
+  // A failure is recorded for this search, with its reason, just when the relay turned the mail
+  // down.
+  claim if succeeds and found is some(search) and attempt.outcome is :refused {
+    failures.record(search_id: search.id, outcome: :refused, reason: attempt.reason) returned _
+  }
+
+  claim if succeeds
+      and found is some(search)
+      and attempt.outcome is :deferred
+      and attempt.was_told_to_wait {
+    failures.record(search_id: search.id, outcome: :deferred, reason: attempt.reason) returned _
+  }
+
+  claim before failures.record(_, _, _, _, _) {
+    attempt.outcome is :refused or (attempt.outcome is :deferred and attempt.was_told_to_wait)
+  }
+
+  // It's cleared just when the mail has gone, or may have.
+  claim before failures.clear(_, _, _) { attempt.outcome is :accepted | :maybe_sent }
+  claim if succeeds and found is some(search) and attempt.outcome is :accepted | :maybe_sent {
+    failures.clear(search_id: search.id) returned _
   }
 
   // The search is then set to run at the time that `next_run` gives.
