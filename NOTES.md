@@ -28,7 +28,7 @@
 - If the relay is down or defers a mail, the search is run again within about a quarter of an hour. That includes most refusals, such as for spam or a sending limit. A mail that it refuses for a bad address or for its size waits for the next night. Either way, those wagons don't count as mailed.
 - A mail that's already on its way to the relay keeps its address and its wagons, even if the shipper or the search is edited just then.
 - When the relay refuses or defers a mail, its search gains a `mail_failure`, and the log gives the reason. The field goes when a mail for that search is sent or unconfirmed, or a run finds nothing to mail. Editing the search or the shipper doesn't clear it, and a relay that can't be reached, or that turns away the service itself, leaves it as it was.
-- If a server stops while it waits for the relay to confirm a mail, the field goes when that search is next run, which is as soon as a server takes it over.
+- The field stays while a run waits for the relay to confirm a mail. If the server stops just then, it goes when a server next runs that search.
 - A mail that's over the size that the relay announces is refused without being offered, so its `reason` is in the service's own words.
 - Staff see the latest `mail_failure` among each shipper's searches, and so that a mail was due. They aren't told which search it is.
 - A mail that the relay takes and never confirms isn't sent again, though it may not have arrived. While it's the newest in the search's list of mails, the search's next mail ends by pointing to that list. No mail is sent only to say so.
