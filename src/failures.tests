@@ -315,8 +315,9 @@ test "whatever else fails, a refusal is shown, and loses no wagon" {
       wait(3s)
     })
 
+    // A refusal that's cut off on its way is shown as deferred, until the next try.
     move_clock(20m)
-    expect becomes_true(2m, () => failure_of(ann) is not none)
+    expect becomes_true(2m, () => failure_of(ann)?.outcome == :refused)
     _ = expect_failure(ann, :refused, no_such_user)
 
     Relay.follow(none)

@@ -1,5 +1,6 @@
 // A mail relay whose words a test chooses. The scenes' own relay only takes a code.
-import net { Conn, Net }
+import net { Conn }
+import tasks
 import tls { Tls }
 
 const relay_port: net.Port = 2525
@@ -32,9 +33,13 @@ pub FakeRelay is Relay {
 
 pub fn serve() {
   listener = net.listen("127.0.0.1", relay_port) catch _ { panic("the relay's port is free") }
-  while Net.accept(listener) is :ok(conn) {
-    talk(conn) catch _ {}  // Either side may hang up.
-  }
+  tasks.workers(
+    max_tasks: 20,
+    () => listener.next_client(),
+    conn => {
+      talk(conn) catch _ {}  // Either side may hang up.
+    },
+  )
 }
 
 data HungUp {}
