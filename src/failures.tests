@@ -225,7 +225,7 @@ test "so does one that a crash left unconfirmed, even if the relay then turns th
       """)
     start([])
     expect ann.get("/searches/1/mails").text_at("items.0.status") == "unconfirmed"
-    expect becomes_true(1m, () => is_clear(ann))
+    expect becomes_true(1m, () => shown_to_staff() is none) and is_clear(ann)
   })
 }
 
@@ -315,13 +315,15 @@ test "whatever else fails, a refusal is shown, and loses no wagon" {
       wait(3s)
     })
 
-    // A refusal that's cut off on its way is shown as deferred, until the next try.
+    // A try that a fault cuts off is deferred, for a quarter of an hour from when that's saved.
     move_clock(20m)
-    expect becomes_true(2m, () => failure_of(ann)?.outcome == :refused)
+    expect becomes_true(20m, () => shown_to_staff()?.outcome == :refused)
     _ = expect_failure(ann, :refused, no_such_user)
 
+    // A job runner that a fault stopped takes some seconds to look for due searches again.
     Relay.follow(none)
-    pass(day)
+    move_clock(day)
+    expect becomes_true(30s, () => shown_to_staff() is none)
     expect delivered() == ["ann@example.com W1"] and is_clear(ann)
   })
 }
