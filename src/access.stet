@@ -7,7 +7,7 @@ import keys
 import sql { Row }
 import server/auth { Owner }
 import server/db { Tx }
-import server/http { SignedIn, Staff }
+import server/http { MaybeStaff, SignedIn, Staff }
 import server/owned
 import server/row
 import server/tables
@@ -22,7 +22,7 @@ pub type Role = shipper | staff
 // Staff have no row. Shippers' ids start at 1, so this is none of theirs.
 const staff_id: Str = "0"
 
-data TokenOwner is Row { id: Int }
+data ShipperId is Row { id: Int }
 
 // The staff's token is a setting. A shipper's is stored, as its hash.
 pub fn sign_in(request: http.SignInRequest, admin_token: keys.Key) -> auth.SignIn<Text> {
@@ -35,7 +35,7 @@ pub fn sign_in(request: http.SignInRequest, admin_token: keys.Key) -> auth.SignI
   }
 
   auth.by_hash(request.bearer(), hash => {
-    owner = Shippers.whole().find_by_token<TokenOwner>("token_hash", hash) else return :unknown
+    owner = Shippers.whole().find_by_token<ShipperId>("token_hash", hash) else return :unknown
     :found("{owner.id}", Int(Role.shipper))
   })
 }
@@ -66,6 +66,16 @@ pub fn shippers_for_staff(staff: Staff<Text>) -> sql.Writable<Shippers, sql.Ever
 }
 
 pub fn own_account(owner: Owner) -> sql.Writable<Shippers> { Shippers.writable(owner) }
+
+// Changes to one shipper's hires take turns. Returns whether the caller can reach such a shipper.
+pub fn lock_shipper(caller: MaybeStaff<Text>, edit tx: Tx, id: Int) -> Bool {
+  found = match caller.staff {
+    some(staff) => tx.find_for_update<ShipperId>(shippers_for_staff(staff), id)
+    none => tx.find_for_update<ShipperId>(own_account(caller.caller.owner()), id)
+  }
+
+  found is not none
+}
 
 // ## Searches
 
@@ -119,6 +129,44 @@ pub fn own_mailed_wagons(owner: Owner, search_id: Int) -> sql.Writable<MailedWag
   MailedWagons.under(Searches.as_parents(owner)).writable().under_parent(search_id)
 }
 
+// ## Hires
+// Staff reach them all, and a shipper only their own.
+
+pub type Hires {}
+
+Hires is tables.Shared {
+  name = "hire"
+  fixed = ["shipper_id", "first_day"]
+}
+
+pub type HiredWagons {}
+HiredWagons is tables.Shared { name = "hired_wagon" }
+
+fn shipper_id(caller: MaybeStaff<Text>) -> Int {
+  caller.caller.id.to_int() else panic("`sign_in` gives a shipper their row's id")
+}
+
+pub fn hires(caller: MaybeStaff<Text>) -> sql.Writable<Hires, sql.Everyone> {
+  if caller.staff is not none { return Hires.rows() }
+  Hires.rows().restrict_to("shipper_id = {shipper_id(caller)}")
+}
+
+pub fn hired_wagons(caller: MaybeStaff<Text>) -> sql.Writable<HiredWagons, sql.Everyone> {
+  if caller.staff is not none { return HiredWagons.rows() }
+  HiredWagons.rows()
+    .restrict_to("exists (select 1 from {hires(caller)} where hire.id = hired_wagon.hire_id)")
+}
+
+// Whose a new hire is. Staff name a shipper or nobody, and a shipper hires for themselves.
+pub fn hirer(caller: MaybeStaff<Text>, named: Int?) -> Int? {
+  if caller.staff is not none { return named }
+  if named is not none {
+    fail error.with_field(error.bad_request("is only for staff"), "shipper")
+  }
+
+  shipper_id(caller)
+}
+
 // ## The fleet
 // Everyone who's signed in may read it, and only staff may change it.
 
@@ -134,6 +182,14 @@ FleetLock is tables.Shared { name = "fleet_lock" }
 pub fn wagons() -> sql.Rows<Wagons> { Wagons.rows().read_only() }
 
 pub fn line_classes() -> sql.Rows<LineClasses> { LineClasses.rows().read_only() }
+
+// Keeps the wagons from being removed until the commit, and returns whether they all exist. Any
+// stronger lock would wait for a change to a line class, which rewrites every wagon.
+pub fn keep_wagons(edit tx: Tx, numbers: [Text]) -> Bool {
+  kept =
+    tx.all<Text>("select number from {Wagons.rows()} where number = any({numbers}) for key share")
+  kept.size == numbers.size
+}
 
 pub check LockedFleet {
   pub wagons: sql.Writable<Wagons, sql.Everyone>,

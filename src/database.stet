@@ -176,5 +176,32 @@ pub Migrations is db.Schema {
 
     // If an older build mails a search meanwhile, its next run by this one clears the failure.
     db.step("add_mail_failure", "alter table search add column mail_failure jsonb").ignorable(),
+
+    // A hire with no shipper holds wagons back. hired_wagon repeats its hire's days so that
+    // hired_once can compare them, and has no foreign key to wagon, since an ended hire still lists
+    // one that's removed. An older build would remove what's on hire, so this isn't ignorable.
+    db.step(
+      "create_hire",
+      """
+        create extension if not exists btree_gist;
+        create table hire (
+          id bigserial primary key,
+          shipper_id bigint references shipper on delete cascade,
+          first_day date not null,
+          last_day date not null check (first_day <= last_day),
+          unique (id, first_day, last_day));
+        create index hire_by_shipper on hire (shipper_id, id);
+        create table hired_wagon (
+          hire_id bigint not null,
+          wagon_number text collate "C" not null,
+          first_day date not null,
+          last_day date not null,
+          primary key (hire_id, wagon_number),
+          foreign key (hire_id, first_day, last_day) references hire (id, first_day, last_day)
+            on delete cascade,
+          constraint hired_once
+            exclude using gist (wagon_number with =, daterange(first_day, last_day, '[]') with &&))
+        """,
+    ),
   ]
 }

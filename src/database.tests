@@ -229,3 +229,21 @@ test "the database won't make an unconfirmed mail a draft, which the next run wo
     expect_refusal("update mail set status = 'draft'", code: broken_rule)
   })
 }
+
+test "the database refuses to put a wagon in two hires on one day" {
+  scenes.with_hire((_, _) => {
+    execute("insert into hire values (2, 2, '2027-03-20', '2027-03-25')")
+    twice: Sql = "insert into hired_wagon values (2, 'W2', '2027-03-20', '2027-03-25')"
+    expect execute(twice) fails e and e.cause == :duplicate("hired_once")
+
+    // Nor may a wagon's days differ from its hire's.
+    apart: [Sql] = [
+      "insert into hired_wagon values (2, 'W2', '2027-03-21', '2027-03-25')",
+      "update hire set last_day = '2027-03-21' where id = 1",
+    ]
+
+    for statement in apart {
+      expect execute(statement) fails e and e.cause is :foreign_key(_)
+    }
+  })
+}

@@ -13,12 +13,14 @@ import server/http
 import server/mail
 import ./access { Role }
 import ./database
+import ./hires
 import ./line_classes
 import ./mailed
 import ./nightly { Post }
 import ./nights { Nights }
 import ./searches
 import ./shippers
+import ./taken
 import ./turns
 import ./wagons
 
@@ -32,6 +34,7 @@ fn add_routes(edit router: http.Router<Text>, post: Post) {
   wagons.add_routes(edit router)
   line_classes.add_routes(edit router)
   searches.add_routes(edit router)
+  hires.add_routes(edit router)
   router.background(() => nightly.run(post))
   router.health("/healthz", () => true)
 }
@@ -80,7 +83,7 @@ pub fn main() {
         port,
         http_config,
         request => access.sign_in(request, admin_token),
-        http.json_errors,
+        taken.json_errors,
         router => add_routes(edit router, post),
         order: turns.TakeTurns {},
       )

@@ -3,7 +3,7 @@
 import json
 import sql
 import server/db { Schema }
-import server/scenarios { Reply, TestClient, as_user, host, mail_relay_address }
+import server/scenarios { Reply, TestClient, as_user, day, host, mail_relay_address, move_clock }
 import server/test_db
 import ./database
 import ./fake_relay
@@ -134,4 +134,42 @@ pub fn search_json(filter: Str, name: Str = "Grain") -> Text {
 
 pub fn save_search(shipper: TestClient, filter: Str, name: Str = "Grain") -> Int {
   shipper.post("/searches", search_json(filter, name)).int_at("id")
+}
+
+// ## Hires
+
+pub fn march(day_of_month: Int) -> Text { "2027-03-{day_of_month.zero_pad(2)}" }
+
+pub data HireBody is json.Json { wagons: List<Text>, from: Text, to: Text, shipper: Int? = none }
+
+// The days are in March.
+pub fn hire_json(wagons: List<Text>, from: Int, to: Int, shipper: Int? = none) -> Text {
+  json.encode(HireBody { wagons, from: march(from), to: march(to), shipper })
+}
+
+pub fn hire(client: TestClient, wagons: List<Text>, from: Int, to: Int) -> Reply {
+  client.post("/hires", hire_json(wagons, from, to))
+}
+
+pub fn is_conflict(reply: Reply, code: Str) -> Bool {
+  reply.status() == 409 and reply.text_at("code") == code
+}
+
+// The wagons that a refusal names.
+pub fn refused_wagons(reply: Reply) -> List<Text> {
+  expect is_conflict(reply, "wagons_taken")
+  json.decode<List<Text>>(reply.json_at("wagons"))
+}
+
+// It's noon on the 5th, and Ann has hire 1, of W1 and W2 from the 10th to the 20th. W3 is free, and
+// all three carry 58,000 kg on C4. The scene is given Ann and Bo.
+pub fn with_hire(scene: fn(TestClient, TestClient)) {
+  with_server(() => {
+    move_clock(day * 4 + 3h)
+    (ann, bo) = (add_shipper("ann"), add_shipper("bo"))
+    put_class("c4")
+    for number in ["W1", "W2", "W3"] { put_wagon(number) }
+    expect hire(ann, ["W2", "W1"], 10, 20).int_at("id") == 1
+    scene(ann, bo)
+  })
 }

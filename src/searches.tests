@@ -104,6 +104,11 @@ fn set_up_shipper(name: Str) -> Customer {
   put_class("c4")
   put_wagon("W1")
   for _ in 0..2 { _ = save_search(shipper, "depot != '{name}'", name) }
+
+  // Each customer hires their own days of the one wagon.
+  first_day = 10 + 2 * admin().get("/hires").int_at("items.size")
+  for at in first_day..first_day + 2 { expect scenes.hire(shipper, ["W1"], at, at).status() == 201 }
+  _ = shipper.get("/hires?after={shipper.get("/hires?limit=1").text_at("next")}")
   move_clock(day)  // so that each search has a mail
   wait(2s)
   _ = shipper.get("/searches?after={shipper.get("/searches?limit=1").text_at("next")}")

@@ -1,0 +1,93 @@
+// Shippers hire wagons by the day. Staff may hire for a shipper, or for nobody to hold wagons back.
+// A change locks its shipper, then its hire and then its wagons, and only then asks what day it is.
+import error
+import json { Json }
+import sql { Row }
+import time { Date }
+import server/db { Page, Tx }
+import server/http { Created, MaybeStaff }
+import server/owned
+import server/row
+import server/verbs { Verbs }
+import ./access
+import ./days { Days }
+import ./fleet { Number }
+import ./taken
+
+pub fn add_routes(edit router: http.Router<Text>) {
+  router.query("GET /hires", list_hires)
+  router.change("POST /hires", add_hire)
+  router.query("GET /hires/:id", show_hire)
+}
+
+const max_hires_each = 200
+
+type Numbers = List<Number>
+  where 1 <= it.size <= 100 and Set.of(it).size == it.size, "must be 1 to 100 different numbers"
+
+data NewHire is Json { shipper: Int?, wagons: Numbers, from: Date, to: Date }
+data Added is Json, Row { id: Int }
+data Hire is Json { id: Int, shipper: Int?, wagons: List<Text>, from: Date, to: Date }
+
+Hire is Row {
+  shipper as "shipper_id"
+  from as "first_day"
+  to as "last_day"
+}
+
+fn with_wagons(caller: MaybeStaff<Text>) -> sql.Rows<Hire> {
+  """
+    select hire.id, hire.shipper_id, hire.first_day, hire.last_day,
+      array(
+        select hired_wagon.wagon_number from {access.hired_wagons(caller)}
+        where hired_wagon.hire_id = hire.id order by hired_wagon.wagon_number
+      ) as wagons
+    from {access.hires(caller)}
+    """
+}
+
+fn list_hires(caller: MaybeStaff<Text>, edit tx: Tx, paging: owned.Wanted<100>) -> Page<Hire> {
+  tx.page<Hire>(with_wagons(caller), "id", paging.page())
+}
+
+// Someone else's hire gets 404, as if it didn't exist.
+fn show_hire(caller: MaybeStaff<Text>, edit tx: Tx, id: Int) -> Hire {
+  error.found(tx.find<Hire>(with_wagons(caller), id))
+}
+
+fn add_hire(caller: MaybeStaff<Text>, edit tx: Tx, new: NewHire) -> Created<Added> {
+  shipper = access.hirer(caller, new.shipper)
+  if shipper is some(id) {
+    check_input("shipper", access.lock_shipper(caller, edit tx, id), "must be a shipper's id")
+  }
+
+  check_input("wagons", access.keep_wagons(edit tx, new.wagons), "must all exist")
+  today = days.today(edit tx)
+  wanted = Days { from: new.from, to: new.to }
+  check_input("from", today <= wanted.from, "can't be before today")
+  check_input("to", wanted.may_end(today), bad_last_day)
+  if shipper is some(id) and count_not_ended(edit tx, caller, id, today) >= max_hires_each {
+    fail error.conflict(code: "too_many_hires")
+  }
+
+  added = row.required(tx.execute_one<Added>("""
+    insert into {access.hires(caller)} (shipper_id, first_day, last_day)
+    values ({shipper}, {wanted.from}, {wanted.to}) returning *
+    """))
+  taken.reserve(edit tx, caller, added.id, new.wagons, wanted)
+  Created(added)
+}
+
+const bad_last_day: Literal = "must be from today to 3,650 days ahead, and not before `from`"
+
+fn check_input(field: Str, is_valid: Bool, message: Literal) {
+  _ = error.check_field(field, if is_valid { some(true) } else { none }, message)
+}
+
+fn count_not_ended(edit tx: Tx, caller: MaybeStaff<Text>, shipper: Int, today: Date) -> Int {
+  row.required(
+    tx.one<Int>(
+      "select count(*) from {access.hires(caller)} where shipper_id = {shipper} and last_day >= {today}"
+    )
+  )
+}

@@ -1,0 +1,122 @@
+import tasks
+import server/scenarios { anonymous, day, move_clock }
+import ./scenes {
+  HireBody, admin, hire, hire_json, is_conflict, march, refused_wagons, with_hire, with_server,
+}
+
+with scenarios
+
+const anns_hire: Str =
+  `{"id":1,"shipper":1,"wagons":["W1","W2"],"from":"2027-03-10","to":"2027-03-20"}`
+
+test "a hire is shown to its shipper and to staff, and to nobody else" {
+  with_hire((ann, bo) => {
+    for client in [ann, admin()] {
+      expect client.get("/hires/1").body == anns_hire
+      expect client.get("/hires").json_at("items") == "[{anns_hire}]"
+    }
+
+    expect bo.get("/hires").json_at("items") == "[]"
+    expect bo.get("/hires/1").status() == 404
+    expect anonymous().get("/hires").status() == 401
+  })
+}
+
+test "a hire gets all its wagons or none, and a refusal names those that are taken" {
+  with_hire((ann, bo) => {
+    expect refused_wagons(hire(bo, ["W2", "W3"], 20, 25)) == ["W2"]
+    expect refused_wagons(hire(ann, ["W3", "W2", "W1"], 5, 10)) == ["W1", "W2"]
+    expect admin().get("/hires").int_at("items.size") == 1
+
+    expect hire(bo, ["W2", "W3"], 21, 25).status() == 201
+    expect hire(bo, ["W2", "W3"], 5, 9).status() == 201
+  })
+}
+
+test "staff hold wagons back for nobody, and hires are paged in order of id" {
+  with_hire((ann, _) => {
+    expect hire(admin(), ["W3"], 5, 5).status() == 201
+    first = admin().get("/hires?limit=1")
+    expect first.json_at("items") == "[{anns_hire}]"
+    expect admin().get("/hires?after={first.text_at("next")}").json_at("items")
+      == `[{"id":2,"wagons":["W3"],"from":"2027-03-05","to":"2027-03-05"}]`
+
+    expect ann.get("/hires/2").status() == 404
+    expect refused_wagons(hire(ann, ["W3"], 5, 6)) == ["W3"]
+  })
+}
+
+fn w3_until(to: Str, shipper: Int? = none) -> Text {
+  json.encode(HireBody { wagons: ["W3"], from: march(5), to, shipper })
+}
+
+test "a hire that makes no sense is refused, even if its wagons are taken too" {
+  with_hire((_, bo) => {
+    bad_hires = [
+      hire_json([], 21, 22),
+      hire_json(["W3", "W3"], 21, 22),
+      hire_json(List.filled_by(101, at => "W{at}"), 21, 22),
+      hire_json(["W1", "W9"], 10, 20),
+      hire_json(["w3"], 21, 22),
+      hire_json(["W3"], 4, 22),
+      hire_json(["W1"], 4, 22),
+      hire_json(["W3"], 22, 21),
+      w3_until("2027-04-31"),
+      w3_until("2037-03-03"),
+      hire_json(["W3"], 21, 22, shipper: 1),
+      hire_json(["W3"], 21, 22, shipper: 2),
+    ]
+
+    for body in bad_hires {
+      expect (body, bo.post("/hires", body).status()) == (body, 400)
+    }
+
+    expect admin().post("/hires", hire_json(["W1"], 10, 20, shipper: 99)).status() == 400
+    expect admin().get("/hires").int_at("items.size") == 1
+
+    expect admin().post("/hires", w3_until("2037-03-02", shipper: 2)).status() == 201
+    expect bo.get("/hires").json_at("items")
+      == `[{"id":2,"shipper":2,"wagons":["W3"],"from":"2027-03-05","to":"2037-03-02"}]`
+  })
+}
+
+test "a hire may have 100 wagons with the longest numbers, and a refusal names them all" {
+  with_server(() => {
+    numbers = List.filled_by(101, at => at.zero_pad(32))
+    for number in numbers { scenes.put_wagon(number) }
+    expect hire(admin(), numbers, 1, 1).status() == 400
+    expect hire(admin(), copy numbers[1..], 1, 1).status() == 201
+    expect refused_wagons(hire(admin(), copy numbers[1..], 1, 1)) == numbers[1..]
+  })
+}
+
+test "a shipper has at most 200 hires that haven't ended, even if they and staff ask at once" {
+  with_server(() => {
+    scenes.insert_wagons(203)
+    (ann, bo) = (scenes.add_shipper("ann"), scenes.add_shipper("bo"))
+    for n in 1..200 {
+      expect hire(ann, ["W{n}"], 1, if n == 1 { 1 } else { 2 }).status() == 201
+    }
+
+    replies = tasks.map_index(4, at => {
+      if at < 2 { return hire(ann, ["W{200 + at}"], 2, 2) }
+      admin().post("/hires", hire_json(["W{200 + at}"], 2, 2, shipper: 1))
+    })
+
+    expect replies.count(reply => reply.status() == 201) == 1
+    expect replies.count(reply => is_conflict(reply, "too_many_hires")) == 3
+    expect hire(ann, ["W999"], 3, 3).status() == 400
+    expect hire(bo, ["W1"], 3, 3).status() == 201 and hire(admin(), ["W2"], 3, 3).status() == 201
+
+    move_clock(day)
+    expect hire(ann, ["W3"], 3, 3).status() == 201
+    expect is_conflict(hire(ann, ["W4"], 3, 3), "too_many_hires")
+  })
+}
+
+test "a hire that's sent again under its key gets its first reply" {
+  with_hire((_, bo) => {
+    retrying = bo.with_header("idempotency-key", "first")
+    for _ in 0..2 { expect hire(retrying, ["W3"], 10, 20).int_at("id") == 2 }
+  })
+}

@@ -1,0 +1,42 @@
+// Which wagons are taken, and when. Each wagon of a hire has a row with that hire's days, and the
+// database refuses two for one wagon that share a day (database.stet).
+import error
+import json { Json }
+import sql { Row }
+import server/db { Tx }
+import server/http { MaybeStaff }
+import ./access
+import ./days { Days }
+
+pub fn wagons_of(edit tx: Tx, caller: MaybeStaff<Text>, hire_id: Int) -> List<Text> {
+  tx.all<Text>("select wagon_number from {access.hired_wagons(caller)} where hire_id = {hire_id}")
+}
+
+data Hired is Row { hire_id: Int, wagon_number: Text, days: Days }
+
+// Gives the hire all of these wagons, or fails and names those that aren't free. An insert waits
+// for any rival's commit, so everyone goes in order of number, lest two wait for each other.
+pub fn reserve(edit tx: Tx, caller: MaybeStaff<Text>, hire_id: Int, numbers: [Text], days: Days) {
+  in_order = numbers.sorted()
+  rows = in_order.map(number => Hired { hire_id, wagon_number: number, days })
+  _ = tx.insert_all(access.hired_wagons(caller), rows, "do nothing")
+  reserved = wagons_of(edit tx, caller, hire_id)
+  refused = in_order.filter(number => not reserved.has(number))
+  if not refused.is_empty() {
+    fail error.with_attachment(
+      error.conflict(code: "wagons_taken"),
+      "wagons",
+      json.encode(refused).into_bytes(),
+    )
+  }
+}
+
+data Refusal is Json { error: Text, code: Text, wagons: List<Text> }
+
+// The usual reply to a failure, with `wagons` added if it came from `reserve`.
+pub fn json_errors(request: http.Request, failure: error.Error) -> http.Response {
+  [("wagons", encoded)] = failure.attachments() else return http.json_errors(request, failure)
+  wagons = json.decode<List<Text>>(encoded) catch _ { panic("`reserve` wrote this") }
+  refusal = Refusal { error: failure.public_message(), code: failure.client_code(), wagons }
+  http.json(failure.status, json.encode(refusal))
+}
