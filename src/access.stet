@@ -5,6 +5,7 @@ import error
 import json
 import keys
 import sql { Row }
+import time { Date }
 import server/auth { Owner }
 import server/db { Tx }
 import server/http { MaybeStaff, SignedIn, Staff }
@@ -165,6 +166,10 @@ pub fn hirer(caller: MaybeStaff<Text>, named: Int?) -> Int? {
   }
 
   shipper_id(caller)
+}
+
+pub fn may_cancel(caller: MaybeStaff<Text>, first_day: Date, today: Date) -> Bool {
+  caller.staff is not none or today < first_day
 }
 
 // ## The fleet

@@ -18,6 +18,8 @@ pub fn add_routes(edit router: http.Router<Text>) {
   router.query("GET /hires", list_hires)
   router.change("POST /hires", add_hire)
   router.query("GET /hires/:id", show_hire)
+  router.change("PUT /hires/:id", change_hire)
+  router.change("DELETE /hires/:id", cancel_hire)
 }
 
 const max_hires_each = 200
@@ -76,6 +78,42 @@ fn add_hire(caller: MaybeStaff<Text>, edit tx: Tx, new: NewHire) -> Created<Adde
     """))
   taken.reserve(edit tx, caller, added.id, new.wagons, wanted)
   Created(added)
+}
+
+data NewEnd is Json { to: Date }
+
+fn change_hire(caller: MaybeStaff<Text>, edit tx: Tx, id: Int, new: NewEnd) {
+  hire = lock_hire(caller, edit tx, id)
+  _ = access.keep_wagons(edit tx, hire.wagons)  // One can only be missing if the hire has ended.
+  today = days.today(edit tx)
+  wanted = Days { from: hire.from, to: new.to }
+  check_input("to", wanted.may_end(today), bad_last_day)
+  if hire.to < today { fail error.conflict(code: "hire_ended") }
+
+  // Nobody else can have the wagons in between, since their insert would wait for this commit.
+  taken.release(edit tx, caller, id)
+  tx.must_change("update {access.hires(caller)} set last_day = {wanted.to} where id = {id}")
+  taken.reserve(edit tx, caller, id, hire.wagons, wanted)
+}
+
+fn cancel_hire(caller: MaybeStaff<Text>, edit tx: Tx, id: Int) {
+  hire = lock_hire(caller, edit tx, id)
+  if not access.may_cancel(caller, hire.from, days.today(edit tx)) {
+    fail error.conflict(code: "hire_started")
+  }
+
+  tx.must_change("delete from {access.hires(caller)} where id = {id}")
+}
+
+// Its shipper is locked too. A hire that's extended just before midnight could otherwise be taken
+// for ended by a request just after it.
+fn lock_hire(caller: MaybeStaff<Text>, edit tx: Tx, id: Int) -> Hire {
+  if show_hire(caller, edit tx, id).shipper is some(shipper) {
+    _ = access.lock_shipper(caller, edit tx, shipper)
+  }
+
+  _ = error.found(tx.find_for_update<Added>(access.hires(caller), id))
+  show_hire(caller, edit tx, id)
 }
 
 const bad_last_day: Literal = "must be from today to 3,650 days ahead, and not before `from`"

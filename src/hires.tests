@@ -1,7 +1,8 @@
 import tasks
 import server/scenarios { anonymous, day, move_clock }
 import ./scenes {
-  HireBody, admin, hire, hire_json, is_conflict, march, refused_wagons, with_hire, with_server,
+  HireBody, admin, hire, hire_json, is_conflict, march, move_end, refused_wagons, with_hire,
+  with_server,
 }
 
 with scenarios
@@ -18,6 +19,8 @@ test "a hire is shown to its shipper and to staff, and to nobody else" {
 
     expect bo.get("/hires").json_at("items") == "[]"
     expect bo.get("/hires/1").status() == 404
+    expect move_end(bo, 1, 21).status() == 404 and bo.delete("/hires/1").status() == 404
+    expect ann.get("/hires/1").body == anns_hire
     expect anonymous().get("/hires").status() == 401
   })
 }
@@ -118,5 +121,75 @@ test "a hire that's sent again under its key gets its first reply" {
   with_hire((_, bo) => {
     retrying = bo.with_header("idempotency-key", "first")
     for _ in 0..2 { expect hire(retrying, ["W3"], 10, 20).int_at("id") == 2 }
+  })
+}
+
+test "a hire is kept longer if its wagons are free, and frees them if it's returned early" {
+  with_hire((ann, bo) => {
+    expect hire(bo, ["W2", "W3"], 21, 25).status() == 201
+    for client in [ann, admin()] { expect refused_wagons(move_end(client, 1, 21)) == ["W2"] }
+    expect ann.get("/hires/1").body == anns_hire
+    expect refused_wagons(hire(bo, ["W1"], 20, 20)) == ["W1"]
+
+    expect move_end(ann, 1, 15).status() == 204
+    expect ann.get("/hires/1").body == anns_hire.replace(march(20), march(15))
+    expect hire(bo, ["W1"], 16, 16).status() == 201
+
+    expect move_end(admin(), 2, 30).status() == 204
+    expect refused_wagons(hire(ann, ["W1", "W2", "W3"], 30, 31)) == ["W2", "W3"]
+  })
+}
+
+test "a hire's end can't be before its start or today, or too far off, and nothing else moves" {
+  with_hire((ann, _) => {
+    bad_ends = [
+      scenes.end_json(march(9)),
+      scenes.end_json("2037-03-03"),
+      scenes.end_json("2027-04-31"),
+      `{"from":"2027-03-11","to":"2027-03-20"}`,
+      `{"wagons":["W1"],"to":"2027-03-20"}`,
+      `{}`,
+    ]
+
+    for body in bad_ends {
+      expect (body, ann.put("/hires/1", body).status()) == (body, 400)
+    }
+
+    expect move_end(ann, 1, 10).status() == 204
+    expect ann.put("/hires/1", scenes.end_json("2037-03-02")).status() == 204
+
+    move_clock(day * 7)
+    expect move_end(ann, 1, 11).status() == 400
+    expect ann.put("/hires/1", scenes.end_json("2037-03-09")).status() == 204
+    expect move_end(ann, 1, 12).status() == 204
+  })
+}
+
+test "a hire can be changed until the end of its last day" {
+  with_hire((ann, _) => {
+    move_clock(day * 15 + 11h + 59m)
+    expect move_end(ann, 1, 20).status() == 204
+
+    move_clock(1m)
+    for client in [ann, admin()] { expect is_conflict(move_end(client, 1, 25), "hire_ended") }
+    expect move_end(ann, 1, 20).status() == 400
+    expect ann.get("/hires/1").body == anns_hire
+  })
+}
+
+test "a shipper cancels a hire until its first day, and staff at any time" {
+  with_hire((ann, bo) => {
+    move_clock(day * 4 + 11h + 59m)
+    expect ann.delete("/hires/1").status() == 204 and ann.get("/hires/1").status() == 404
+    for number in ["W1", "W2"] { expect hire(bo, [number], 10, 20).status() == 201 }
+
+    move_clock(1m)
+    expect is_conflict(bo.delete("/hires/2"), "hire_started")
+    expect admin().delete("/hires/2").status() == 204
+
+    move_clock(day * 11)
+    expect is_conflict(bo.delete("/hires/3"), "hire_started")
+    expect admin().delete("/hires/3").status() == 204
+    expect admin().get("/hires").json_at("items") == "[]"
   })
 }

@@ -151,6 +151,12 @@ pub fn hire(client: TestClient, wagons: List<Text>, from: Int, to: Int) -> Reply
   client.post("/hires", hire_json(wagons, from, to))
 }
 
+pub fn end_json(to: Str) -> Text { json.object().put("to", to).finish() }
+
+pub fn move_end(client: TestClient, id: Int, to: Int) -> Reply {
+  client.put("/hires/{id}", end_json(march(to)))
+}
+
 pub fn is_conflict(reply: Reply, code: Str) -> Bool {
   reply.status() == 409 and reply.text_at("code") == code
 }

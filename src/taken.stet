@@ -8,7 +8,7 @@ import server/http { MaybeStaff }
 import ./access
 import ./days { Days }
 
-pub fn wagons_of(edit tx: Tx, caller: MaybeStaff<Text>, hire_id: Int) -> List<Text> {
+fn wagons_of(edit tx: Tx, caller: MaybeStaff<Text>, hire_id: Int) -> List<Text> {
   tx.all<Text>("select wagon_number from {access.hired_wagons(caller)} where hire_id = {hire_id}")
 }
 
@@ -29,6 +29,10 @@ pub fn reserve(edit tx: Tx, caller: MaybeStaff<Text>, hire_id: Int, numbers: [Te
       json.encode(refused).into_bytes(),
     )
   }
+}
+
+pub fn release(edit tx: Tx, caller: MaybeStaff<Text>, hire_id: Int) {
+  tx.execute("delete from {access.hired_wagons(caller)} where hire_id = {hire_id}")
 }
 
 data Refusal is Json { error: Text, code: Text, wagons: List<Text> }
