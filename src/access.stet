@@ -147,8 +147,10 @@ fn shipper_id(caller: MaybeStaff<Text>) -> Int {
   caller.caller.id.to_int() else panic("`sign_in` gives a shipper their row's id")
 }
 
+pub fn hires_for_staff(_: Staff<Text>) -> sql.Writable<Hires, sql.Everyone> { Hires.rows() }
+
 pub fn hires(caller: MaybeStaff<Text>) -> sql.Writable<Hires, sql.Everyone> {
-  if caller.staff is not none { return Hires.rows() }
+  if caller.staff is some(staff) { return hires_for_staff(staff) }
   Hires.rows().restrict_to("shipper_id = {shipper_id(caller)}")
 }
 
@@ -156,6 +158,13 @@ pub fn hired_wagons(caller: MaybeStaff<Text>) -> sql.Writable<HiredWagons, sql.E
   if caller.staff is not none { return HiredWagons.rows() }
   HiredWagons.rows()
     .restrict_to("exists (select 1 from {hires(caller)} where hire.id = hired_wagon.hire_id)")
+}
+
+pub data TakenDays is Row { wagon_number: Text, first_day: Date, last_day: Date }
+
+// Anyone who's signed in may know when a wagon is taken, but not by whom, nor by which hire.
+pub fn taken_days() -> sql.Rows<TakenDays> {
+  "select wagon_number, first_day, last_day from {HiredWagons.rows()}"
 }
 
 // Whose a new hire is. Staff name a shipper or nobody, and a shipper hires for themselves.

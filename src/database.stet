@@ -203,5 +203,11 @@ pub Migrations is db.Schema {
             exclude using gist (wagon_number with =, daterange(first_day, last_day, '[]') with &&))
         """,
     ),
+
+    // Finds a wagon's hires that haven't ended, however many have.
+    db.step(
+      "index_hired_wagon",
+      "create index hired_wagon_by_end on hired_wagon (wagon_number, last_day, first_day)",
+    ),
   ]
 }

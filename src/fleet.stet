@@ -8,6 +8,7 @@ import server/db { Tx }
 import ./access { LockedFleet, Wagons }
 import ./names { Name }
 import ./payload { Build, Limits, Measure, payload_on }
+import ./taken
 
 // There's only one way to spell a number, since it's how a mail knows that it has listed a wagon.
 pub type Number = Text
@@ -40,7 +41,9 @@ pub fn save_wagon(edit tx: Tx, fleet: LockedFleet, number: Number, wagon: Wagon)
 }
 
 pub fn remove_wagon(edit tx: Tx, fleet: LockedFleet, number: Number) {
+  // The delete comes first, since it waits for anyone who's hiring the wagon.
   tx.must_change("delete from {fleet.wagons} where number = {number}")
+  if taken.is_on_hire(edit tx, number) { fail error.conflict(code: "on_hire") }
 }
 
 pub fn save_class(edit tx: Tx, fleet: LockedFleet, name: ClassName, limits: Limits) {

@@ -9,7 +9,7 @@ import server/http { Created, MaybeStaff }
 import server/owned
 import server/row
 import server/verbs { Verbs }
-import ./access
+import ./access { Hires }
 import ./days { Days }
 import ./fleet { Number }
 import ./taken
@@ -68,12 +68,15 @@ fn add_hire(caller: MaybeStaff<Text>, edit tx: Tx, new: NewHire) -> Created<Adde
   wanted = Days { from: new.from, to: new.to }
   check_input("from", today <= wanted.from, "can't be before today")
   check_input("to", wanted.may_end(today), bad_last_day)
-  if shipper is some(id) and count_not_ended(edit tx, caller, id, today) >= max_hires_each {
+
+  hires = access.hires(caller)
+  if shipper is some(id)
+      and count_not_ended(edit tx, hires.read_only(), id, today) >= max_hires_each {
     fail error.conflict(code: "too_many_hires")
   }
 
   added = row.required(tx.execute_one<Added>("""
-    insert into {access.hires(caller)} (shipper_id, first_day, last_day)
+    insert into {hires} (shipper_id, first_day, last_day)
     values ({shipper}, {wanted.from}, {wanted.to}) returning *
     """))
   taken.reserve(edit tx, caller, added.id, new.wagons, wanted)
@@ -122,10 +125,9 @@ fn check_input(field: Str, is_valid: Bool, message: Literal) {
   _ = error.check_field(field, if is_valid { some(true) } else { none }, message)
 }
 
-fn count_not_ended(edit tx: Tx, caller: MaybeStaff<Text>, shipper: Int, today: Date) -> Int {
+// Lock the shipper first, to keep this true until the commit.
+pub fn count_not_ended(edit tx: Tx, hires: sql.Rows<Hires>, shipper: Int, today: Date) -> Int {
   row.required(
-    tx.one<Int>(
-      "select count(*) from {access.hires(caller)} where shipper_id = {shipper} and last_day >= {today}"
-    )
+    tx.one<Int>("select count(*) from {hires} where shipper_id = {shipper} and last_day >= {today}")
   )
 }

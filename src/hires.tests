@@ -28,6 +28,7 @@ test "a hire is shown to its shipper and to staff, and to nobody else" {
 test "a hire gets all its wagons or none, and a refusal names those that are taken" {
   with_hire((ann, bo) => {
     expect refused_wagons(hire(bo, ["W2", "W3"], 20, 25)) == ["W2"]
+    expect bo.get("/wagons/W3/hires").json_at("items") == "[]"
     expect refused_wagons(hire(ann, ["W3", "W2", "W1"], 5, 10)) == ["W1", "W2"]
     expect admin().get("/hires").int_at("items.size") == 1
 
@@ -191,5 +192,52 @@ test "a shipper cancels a hire until its first day, and staff at any time" {
     expect is_conflict(bo.delete("/hires/3"), "hire_started")
     expect admin().delete("/hires/3").status() == 204
     expect admin().get("/hires").json_at("items") == "[]"
+  })
+}
+
+test "anyone who's signed in sees when a wagon is taken, earliest first, and nothing more" {
+  with_hire((_, bo) => {
+    tenth = `[{"from":"2027-03-10","to":"2027-03-20"}]`
+    expect bo.get("/wagons/W1/hires").json_at("items") == tenth
+    expect bo.get("/wagons/W3/hires").json_at("items") == "[]"
+    expect bo.get("/wagons/W9/hires").status() == 404
+    expect anonymous().get("/wagons/W1/hires").status() == 401
+
+    expect hire(admin(), ["W1"], 5, 6).status() == 201
+    first = bo.get("/wagons/W1/hires?limit=1")
+    expect first.json_at("items") == `[{"from":"2027-03-05","to":"2027-03-06"}]`
+    expect bo.get("/wagons/W1/hires?after={first.text_at("next")}").json_at("items") == tenth
+  })
+}
+
+test "a wagon or a shipper can't be removed until their hires have ended" {
+  with_hire((ann, _) => {
+    scenes.put_wagon("W1", scenes.WagonBody { depot: "York" })
+    expect admin().delete("/wagons/W3").status() == 204
+    expect admin().delete("/shippers/2").status() == 204
+    for days_later in [0, 5, 10] {  // the 5th, the 10th and the 20th
+      move_clock(day * days_later)
+      expect is_conflict(admin().delete("/wagons/W1"), "on_hire")
+      expect is_conflict(admin().delete("/shippers/1"), "on_hire")
+      expect ann.get("/wagons/W1/hires").int_at("items.size") == 1
+    }
+
+    move_clock(day)
+    expect admin().delete("/wagons/W1").status() == 204
+    expect is_conflict(move_end(ann, 1, 25), "hire_ended")
+    expect ann.get("/hires/1").body == anns_hire
+    expect ann.get("/wagons/W2/hires").json_at("items") == "[]"
+
+    expect admin().delete("/shippers/1").status() == 204
+    expect admin().get("/hires/1").status() == 404
+  })
+}
+
+test "a wagon that's held back can't be removed either" {
+  with_hire((_, _) => {
+    expect hire(admin(), ["W3"], 30, 31).status() == 201
+    expect is_conflict(admin().delete("/wagons/W3"), "on_hire")
+    expect admin().delete("/hires/2").status() == 204
+    expect admin().delete("/wagons/W3").status() == 204
   })
 }

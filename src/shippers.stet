@@ -1,4 +1,5 @@
 // Staff keep the shippers' accounts, and hand out their tokens.
+import error
 import json { Json }
 import smtp
 import sql { Row }
@@ -9,7 +10,9 @@ import server/owned
 import server/row
 import server/verbs { Verbs }
 import ./access
+import ./days
 import ./failures { Failure }
+import ./hires
 import ./names { Name }
 
 pub fn add_routes(edit router: http.Router<Text>) {
@@ -54,7 +57,14 @@ fn change_shipper(staff: Staff<Text>, edit tx: Tx, id: Int, new: Details) {
 }
 
 fn remove_shipper(staff: Staff<Text>, edit tx: Tx, id: Int) {
-  tx.must_change("delete from {access.shippers_for_staff(staff)} where id = {id}")
+  shippers = access.shippers_for_staff(staff)
+  _ = error.found(tx.find_for_update<Added>(shippers, id))
+  today = days.today(edit tx)
+  if hires.count_not_ended(edit tx, access.hires_for_staff(staff).read_only(), id, today) > 0 {
+    fail error.conflict(code: "on_hire")
+  }
+
+  tx.must_change("delete from {shippers} where id = {id}")
 }
 
 // The shipper's last token stops working.

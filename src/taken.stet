@@ -3,10 +3,21 @@
 import error
 import json { Json }
 import sql { Row }
-import server/db { Tx }
+import server/db { Page, Tx }
 import server/http { MaybeStaff }
 import ./access
 import ./days { Days }
+
+// The days of the wagon's hires that haven't ended, earliest first.
+pub fn days_of(edit tx: Tx, number: Str, wanted: db.PageRequest) -> Page<Days> {
+  today = days.today(edit tx)
+  not_ended = access.taken_days().where("wagon_number = {number} and last_day >= {today}")
+  tx.page<Days>(not_ended, "first_day", wanted)
+}
+
+pub fn is_on_hire(edit tx: Tx, number: Str) -> Bool {
+  not days_of(edit tx, number, db.PageRequest { limit: 1 }).items.is_empty()
+}
 
 fn wagons_of(edit tx: Tx, caller: MaybeStaff<Text>, hire_id: Int) -> List<Text> {
   tx.all<Text>("select wagon_number from {access.hired_wagons(caller)} where hire_id = {hire_id}")

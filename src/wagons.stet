@@ -1,17 +1,20 @@
 // Staff keep the wagons' records, and anyone who's signed in may look through them.
 import error
 import filters
-import server/db { Tx }
+import server/db { Page, Tx }
 import server/http { SignedIn, Staff }
 import server/owned
 import server/verbs { Verbs }
 import ./access
+import ./days { Days }
 import ./fleet { Number, Wagon }
 import ./matching
+import ./taken
 
 pub fn add_routes(edit router: http.Router<Text>) {
   router.query("GET /wagons", list_wagons)
   router.query("GET /wagons/:number", show_wagon)
+  router.query("GET /wagons/:number/hires", list_taken_days)
   router.change("PUT /wagons/:number", put_wagon)
   router.change("DELETE /wagons/:number", remove_wagon)
 }
@@ -37,6 +40,16 @@ fn show_wagon(_: SignedIn<Text>, edit tx: Tx, number: Number) -> http.Response {
   var body = ""
   filters.write_json(error.found(page.items.first()), edit body)
   http.json(200, body)
+}
+
+fn list_taken_days(
+  _: SignedIn<Text>,
+  edit tx: Tx,
+  number: Number,
+  paging: owned.Wanted<100>,
+) -> Page<Days> {
+  _ = error.found(tx.one<Text>("select number from {access.wagons()} where number = {number}"))
+  taken.days_of(edit tx, number, paging.page())
 }
 
 fn put_wagon(staff: Staff<Text>, edit tx: Tx, number: Str, wagon: Wagon) {
