@@ -1,4 +1,5 @@
 // The days of a hire or a search. They're in UTC, and both ends count.
+import error
 import json { Json }
 import sql { Row }
 import time { Date }
@@ -24,4 +25,29 @@ pub fn today(edit tx: Tx) -> Date {
 // Whether a hire's last day may be set to this one.
 pub fn Days.may_end(self, today: Date) -> Bool {
   @from <= @to and 0 <= time.days_between(today, @to) <= max_days_ahead
+}
+
+// ## A search's days
+
+// Fails with 400 unless there are neither, or both in order.
+pub fn of_search(free_from: Date?, free_to: Date?) -> Days? {
+  if free_from is none and free_to is none { return none }
+  from = error.check_field("free_from", free_from, "is needed with `free_to`")
+  to = error.check_field("free_to", free_to, "is needed with `free_from`")
+  if to < from {
+    fail error.with_field(error.bad_request("can't be before `free_from`"), "free_to")
+  }
+
+  Days { from, to }
+}
+
+// The days on which a search's wagons have to be free.
+pub type Need = no_days | free_on(Days) | all_passed
+
+pub fn Days.need_on(self, today: Date) -> Need {
+  if @to < today { :all_passed } else { :free_on(Days { from: max(@from, today), to: @to }) }
+}
+
+pub fn need_today(edit tx: Tx, asked: Days?) -> Need {
+  if asked is some(days) { days.need_on(today(edit tx)) } else { :no_days }
 }

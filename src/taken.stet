@@ -5,8 +5,20 @@ import json { Json }
 import sql { Row }
 import server/db { Page, Tx }
 import server/http { MaybeStaff }
-import ./access
-import ./days { Days }
+import ./access { Wagons }
+import ./days { Days, Need }
+
+pub fn only_free(take wagons: sql.Rows<Wagons>, need: Need) -> sql.Rows<Wagons> {
+  match need {
+    :no_days => wagons
+    :all_passed => wagons.where("false")
+    :free_on(days) => wagons.where("""
+      not exists (
+        select 1 from {access.taken_days()} taken where taken.wagon_number = wagon.number
+          and taken.first_day <= {days.to} and taken.last_day >= {days.from})
+      """)
+  }
+}
 
 // The days of the wagon's hires that haven't ended, earliest first.
 pub fn days_of(edit tx: Tx, number: Str, wanted: db.PageRequest) -> Page<Days> {

@@ -1,6 +1,7 @@
 // Staff keep the wagons' records, and anyone who's signed in may look through them.
 import error
 import filters
+import time { Date }
 import server/db { Page, Tx }
 import server/http { SignedIn, Staff }
 import server/owned
@@ -19,7 +20,7 @@ pub fn add_routes(edit router: http.Router<Text>) {
   router.change("DELETE /wagons/:number", remove_wagon)
 }
 
-data Wanted is http.Query { filter: Text? }
+data Wanted is http.Query { filter: Text?, free_from: Date?, free_to: Date? }
 
 fn list_wagons(
   _: SignedIn<Text>,
@@ -28,10 +29,9 @@ fn list_wagons(
   paging: owned.Wanted<100>,
 ) -> http.Response {
   filter = if wanted.filter is some(text) { filters.parse(text) } else { filters.everything() }
-  http.json(
-    200,
-    matching.find(edit tx, access.wagons(), filter, paging.page()).json(filters.write_json),
-  )
+  need = days.need_today(edit tx, days.of_search(wanted.free_from, wanted.free_to))
+  page = matching.find(edit tx, taken.only_free(access.wagons(), need), filter, paging.page())
+  http.json(200, page.json(filters.write_json))
 }
 
 fn show_wagon(_: SignedIn<Text>, edit tx: Tx, number: Number) -> http.Response {
