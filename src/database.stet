@@ -209,5 +209,15 @@ pub Migrations is db.Schema {
       "index_hired_wagon",
       "create index hired_wagon_by_end on hired_wagon (wagon_number, last_day, first_day)",
     ),
+
+    // These are text, since a `date` can't be in the year 0000. An older build would ignore them,
+    // and mail wagons while they're taken.
+    db.step(
+      "add_search_days",
+      """
+        alter table search add column free_from text collate "C", add column free_to text collate "C",
+          add check ((free_from is null) = (free_to is null) and free_from <= free_to)
+        """,
+    ),
   ]
 }

@@ -1,14 +1,23 @@
 // The words of a nightly mail.
 import filters { Filter, Record, Value }
+import ./days { Need }
 
 pub data Letter { subject: Text, text: Text }
 
 // `wagons` are as `matching.find` returns them. Each gets one line. `in_doubt` is the search's id,
 // if its last mail is unconfirmed.
-pub fn write(search_name: Str, filter: Filter, wagons: [Record], in_doubt: Int? = none) -> Letter {
+pub fn write(
+  search_name: Str,
+  filter: Filter,
+  need: Need,
+  wagons: [Record],
+  in_doubt: Int? = none,
+) -> Letter {
   subject = "{wagons.size.with_noun("new wagon", "new wagons")} for {search_name}"
   classes = classes_named(filter)
-  var text = "These wagons newly match your search \"{search_name}\".\n\n"
+  var text = "These wagons newly match your search \"{search_name}\""
+  if need is :free_on(days) { text.add(", and are free from {days.from} to {days.to}") }
+  text.add(".\n\n")
   for wagon in wagons { text.add("{line(wagon, classes)}\n") }
   if in_doubt is some(id) {
     text.add("\nAn earlier mail for this search may not have arrived. ")

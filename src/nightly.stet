@@ -6,6 +6,7 @@ import net { Net }
 import settings
 import smtp
 import sql { Row }
+import time { Date }
 import server/auth { Owner }
 import server/db { Tx }
 import server/jobs
@@ -13,12 +14,14 @@ import server/jobs_sql
 import server/mail
 import server/row
 import ./access
+import ./days
 import ./failures
 import ./letter { Letter }
 import ./mailed { MailRef }
 import ./matching
 import ./nights { Nights }
 import ./refusal
+import ./taken
 
 pub type Post { pub relay: mail.Relay, pub sender: smtp.Address }
 
@@ -41,7 +44,15 @@ pub fn run(post: Post) {
   )
 }
 
-data Search is Row { id: Int, name: Text, filter_text: Text, due_at: Moment }
+data Search is Row {
+  id: Int,
+  name: Text,
+  filter_text: Text,
+  free_from: Date?,
+  free_to: Date?,
+  due_at: Moment,
+}
+
 data Draft { mail: MailRef, email: Text, letter: Letter, has_more: Bool, next_night: Moment }
 
 // Records the wagons of the next mail, if there are any.
@@ -50,7 +61,7 @@ fn write_draft(owner: Owner, edit tx: Tx, search: Search, _was_cut_short: Bool) 
   claim if succeeds and result is some(draft) {
     any matching.find(_, _, _, _) returned found {
       draft.has_more == (found.next is not none)
-        and (any letter.write(_, _, wagons, _) returned written {
+        and (any letter.write(_, _, _, wagons, _) returned written {
           identical(wagons, found.items[..]) and written == draft.letter
         })
         and any mailed.add_draft(_, _, search_id, numbers) returned added {
@@ -76,7 +87,9 @@ fn write_draft(owner: Owner, edit tx: Tx, search: Search, _was_cut_short: Bool) 
   failures.clear_if_mailed_since(edit tx, owner, search.id)
   filter = filters.parse(search.filter_text)
   wanted = db.PageRequest { limit: wagons_per_mail }
-  page = matching.find(edit tx, mailed.wagons_not_mailed(owner, search.id), filter, wanted)
+  need = days.need_today(edit tx, days.of_search(search.free_from, search.free_to))
+  free = taken.only_free(mailed.wagons_not_mailed(owner, search.id), need)
+  page = matching.find(edit tx, free, filter, wanted)
   if page.items.is_empty() {
     failures.clear(edit tx, owner, search.id)
     run_again_at(edit tx, owner, search, next_night)
@@ -90,6 +103,7 @@ fn write_draft(owner: Owner, edit tx: Tx, search: Search, _was_cut_short: Bool) 
     letter: letter.write(
       search.name,
       filter,
+      need,
       page.items,
       if is_in_doubt { search.id } else { none },
     ),

@@ -151,6 +151,15 @@ pub fn hire(client: TestClient, wagons: List<Text>, from: Int, to: Int) -> Reply
   client.post("/hires", hire_json(wagons, from, to))
 }
 
+pub fn search_with_days(filter: Str, from: Int, to: Int, name: Str = "Grain") -> Text {
+  json.object()
+    .put("name", name)
+    .put("filter", filter)
+    .put("free_from", march(from))
+    .put("free_to", march(to))
+    .finish()
+}
+
 pub fn end_json(to: Str) -> Text { json.object().put("to", to).finish() }
 
 pub fn move_end(client: TestClient, id: Int, to: Int) -> Reply {

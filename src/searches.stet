@@ -4,17 +4,20 @@ import filters
 import json { Json }
 import settings
 import sql { Row }
+import time { Date }
 import server/db { Page, Tx }
 import server/http { Created }
 import server/owned
 import server/row
 import server/verbs { Verbs }
 import ./access { Shipper }
+import ./days
 import ./failures { Failure }
 import ./mailed
 import ./matching
 import ./names { Name }
 import ./nights { Nights }
+import ./taken
 
 pub fn add_routes(edit router: http.Router<Text>) {
   router.query("GET /searches", list_searches)
@@ -30,17 +33,31 @@ const max_searches_each = 200
 
 type FilterText = Text where not it.is_blank() and it.size <= 4_000, "must have 1 to 4,000 bytes"
 
-data Details is Json { name: Name, filter: FilterText }
+data Details is Json { name: Name, filter: FilterText, free_from: Date?, free_to: Date? }
 data Added is Json, Row { id: Int }
-data Search is Json { id: Int, name: Text, filter: Text, mail_failure: json.AsText<Failure>? }
+
+data Search is Json {
+  id: Int,
+  name: Text,
+  filter: Text,
+  free_from: Date?,
+  free_to: Date?,
+  mail_failure: json.AsText<Failure>?,
+}
+
 Search is Row { filter as "filter_text" }
+
+fn validate(edit tx: Tx, new: Details) {
+  _ = days.of_search(new.free_from, new.free_to)
+  matching.validate(edit tx, new.filter)
+}
 
 fn list_searches(me: Shipper, edit tx: Tx, paging: owned.Wanted<100>) -> Page<Search> {
   tx.page<Search>(access.own_searches(me.owner), "id", paging.page())
 }
 
 fn add_search(me: Shipper, edit tx: Tx, new: Details) -> Created<Added> {
-  matching.validate(edit tx, new.filter)
+  validate(edit tx, new)
 
   // The lock keeps the count true until the commit.
   _ = error.found(tx.one<Int>("select id from {access.own_account(me.owner)} for update"))
@@ -51,8 +68,8 @@ fn add_search(me: Shipper, edit tx: Tx, new: Details) -> Created<Added> {
 
   due_at = settings.Given<Nights>.get().next_after(Clock.now())
   Created(row.required(tx.execute_one<Added>("""
-    insert into {searches} (name, filter_text, due_at)
-    values ({new.name}, {new.filter}, {due_at}) returning *
+    insert into {searches} (name, filter_text, free_from, free_to, due_at)
+    values ({new.name}, {new.filter}, {new.free_from}, {new.free_to}, {due_at}) returning *
     """)))
 }
 
@@ -62,11 +79,13 @@ fn show_search(me: Shipper, edit tx: Tx, id: Int) -> Search {
 }
 
 fn change_search(me: Shipper, edit tx: Tx, id: Int, new: Details) {
-  matching.validate(edit tx, new.filter)
+  validate(edit tx, new)
   searches = access.own_searches(me.owner)
-  tx.must_change(
-    "update {searches} set name = {new.name}, filter_text = {new.filter} where id = {id}"
-  )
+  tx.must_change("""
+    update {searches} set name = {new.name}, filter_text = {new.filter},
+      free_from = {new.free_from}, free_to = {new.free_to}
+    where id = {id}
+    """)
 }
 
 fn remove_search(me: Shipper, edit tx: Tx, id: Int) {
@@ -74,8 +93,10 @@ fn remove_search(me: Shipper, edit tx: Tx, id: Int) {
 }
 
 fn list_results(me: Shipper, edit tx: Tx, id: Int, paging: owned.Wanted<100>) -> http.Response {
-  filter = filters.parse(show_search(me, edit tx, id).filter)
-  page = matching.find(edit tx, access.wagons(), filter, paging.page())
+  search = show_search(me, edit tx, id)
+  need = days.need_today(edit tx, days.of_search(search.free_from, search.free_to))
+  free = taken.only_free(access.wagons(), need)
+  page = matching.find(edit tx, free, filters.parse(search.filter), paging.page())
   http.json(200, page.json(filters.write_json))
 }
 

@@ -1,6 +1,6 @@
 // Searches with days.
-import server/scenarios { Reply, TestClient, day, move_clock }
-import ./scenes { WagonBody, admin, hire, march, numbers, put_wagon, with_hire }
+import server/scenarios { Reply, TestClient, checkpoint, day, move_clock, wait }
+import ./scenes { WagonBody, admin, hire, march, numbers, put_wagon, search_with_days, with_hire }
 
 with scenarios
 
@@ -63,5 +63,120 @@ test "free wagons come a page at a time, even if midnight comes between pages" {
     expect numbers(first) == ["W1", "W2"]
     move_clock(day)
     expect numbers(list(bo, "{query}&after={first.text_at("next")}")) == ["W3"]
+  })
+}
+
+// ## Saved searches and their mail
+
+fn results(shipper: TestClient) -> List<Text> { numbers(shipper.get("/searches/1/wagons")) }
+
+// Goes on to noon tomorrow, and returns the lines of that night's mail.
+fn next_mail() -> List<Text> {
+  since = checkpoint()
+  move_clock(14h)
+  wait(5s)
+  move_clock(10h - 5s)
+  calls = since.outgoing_calls("MAIL")
+  expect calls.size == since.outgoing_calls("MAIL bo@example.com").size <= 1
+  calls.flat_map(call => call.body.lines().map(line => copy line))
+}
+
+fn mail_of(wagons: [Text], from: Int, to: Int) -> List<Text> {
+  heading: List<Text> = [
+    "These wagons newly match your search \"Grain\", and are free from {march(from)} to {march(to)}.",
+    "",
+  ]
+
+  heading + wagons.map(number => "{number}: Leeds, covered, 58000 kg on c4")
+}
+
+test "a saved search shows its days as given, and an edit that leaves them out removes them" {
+  with_hire((_, bo) => {
+    expect bo.post("/searches", search_with_days("covered", 1, 10)).status() == 201
+    shown =
+      `{"id":1,"name":"Grain","filter":"covered","free_from":"2027-03-01","free_to":"2027-03-10"}`
+    expect bo.get("/searches/1").body == shown and results(bo) == ["W3"]
+
+    bad_searches = [
+      search_with_days("covered", 22, 21),
+      search_with_days("covered", 21, 32),
+      `{"name":"Grain","filter":"covered","free_from":"2027-03-10"}`,
+      `{"name":"Grain","filter":"covered","free_to":"2027-03-10"}`,
+    ]
+
+    for body in bad_searches {
+      expect bo.post("/searches", body).status() == 400
+      expect bo.put("/searches/1", body).status() == 400
+    }
+
+    expect bo.get("/searches").json_at("items") == "[{shown}]"
+
+    expect bo.put("/searches/1", scenes.search_json("covered")).status() == 204
+    expect bo.get("/searches/1").body == `{"id":1,"name":"Grain","filter":"covered"}`
+    expect results(bo) == ["W1", "W2", "W3"]
+    expect next_mail()[0] == `These wagons newly match your search "Grain".`
+  })
+}
+
+test "a search may have the earliest and the latest days that can be written" {
+  with_hire((_, bo) => {
+    body = `{"name":"Grain","filter":"covered","free_from":"0000-01-01","free_to":"9999-12-31"}`
+    expect bo.post("/searches", body).status() == 201
+    expect bo.get("/searches/1").text_at("free_from") == "0000-01-01" and results(bo) == ["W3"]
+    expect next_mail()[0].ends_with("free from 2027-03-06 to 9999-12-31.")
+  })
+}
+
+test "a taken wagon is mailed once it comes free, and never again" {
+  with_hire((ann, bo) => {
+    expect bo.post("/searches", search_with_days(the_filter, 10, 20)).status() == 201
+    expect next_mail() == mail_of(["W3"], 10, 20)
+
+    expect ann.delete("/hires/1").status() == 204
+    expect next_mail() == mail_of(["W1", "W2"], 10, 20)
+
+    id = hire(ann, ["W1"], 10, 20).int_at("id")
+    expect next_mail().is_empty() and results(bo) == ["W2", "W3"]
+
+    expect ann.delete("/hires/{id}").status() == 204
+    expect bo.put("/searches/1", search_with_days(the_filter, 21, 25)).status() == 204
+    expect next_mail().is_empty() and results(bo) == ["W1", "W2", "W3"]
+  })
+}
+
+test "a mail goes by the days that still count, and none comes once they have passed" {
+  with_hire((ann, bo) => {
+    expect scenes.move_end(ann, 1, 11).status() == 204
+    expect bo.post("/searches", search_with_days(the_filter, 10, 13)).status() == 201
+    expect next_mail() == mail_of(["W3"], 10, 13)
+    for _ in 7..=11 { expect next_mail().is_empty() }
+    expect next_mail() == mail_of(["W1", "W2"], 12, 13)
+
+    expect next_mail().is_empty()
+    put_wagon("W4")
+    expect results(bo).has("W4")
+    expect next_mail().is_empty() and results(bo).is_empty()
+    search = bo.get("/searches/1")
+    expect search.text_at("free_from") == march(10) and search.text_at("free_to") == march(13)
+
+    expect bo.put("/searches/1", search_with_days(the_filter, 10, 15)).status() == 204
+    expect next_mail() == mail_of(["W4"], 15, 15)
+  })
+}
+
+test "a search that was saved before there were hires ignores them" {
+  rows: [Sql] = [
+    "insert into wagon values ('W1', 22000, 4, 14040, true, 'Leeds')",
+    "insert into shipper (name, email) values ('bo', 'bo@example.com')",
+    """
+      insert into search (shipper_id, name, filter_text, due_at)
+      values (1, 'Grain', 'covered', '2027-03-01 22:00Z')
+      """,
+  ]
+
+  scenes.with_upgraded_server(15, rows, () => {
+    expect hire(admin(), ["W1"], 1, 31).status() == 201
+    expect next_mail()
+      == [`These wagons newly match your search "Grain".`, "", "W1: Leeds, covered"]
   })
 }
