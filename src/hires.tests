@@ -1,5 +1,5 @@
 import tasks
-import server/scenarios { anonymous, day, move_clock }
+import server/scenarios { Reply, anonymous, day, host, move_clock, wait }
 import ./scenes {
   HireBody, admin, hire, hire_json, is_conflict, march, move_end, refused_wagons, with_hire,
   with_server,
@@ -239,5 +239,149 @@ test "a wagon that's held back can't be removed either" {
     expect is_conflict(admin().delete("/wagons/W3"), "on_hire")
     expect admin().delete("/hires/2").status() == 204
     expect admin().delete("/wagons/W3").status() == 204
+  })
+}
+
+// ## At the same time
+
+test "of twenty requests for the same wagons, at two servers, just one gets them" {
+  with_hire((ann, bo) => {
+    scenes.start_spare_server()
+    wait(2s)
+    replies = tasks.map_index(20, at => {
+      shipper = if at % 2 == 0 { ann } else { bo }
+      client = if at % 4 < 2 { shipper } else { shipper.with_host(host("spare").address()) }
+      hire(client, if at % 8 < 4 { ["W1", "W2", "W3"] } else { ["W3", "W2", "W1"] }, 22, 25)
+    })
+
+    refusals = replies.filter(reply => reply.status() != 201)
+    expect refusals.size == 19
+    for reply in refusals { expect refused_wagons(reply) == ["W1", "W2", "W3"] }
+    expect admin().get("/hires").int_at("items.size") == 2
+  })
+}
+
+// Sends `first`, which gets as far as writing its wagons, and then `second`. Returns their replies.
+fn overlapping(
+  first: concurrent fn() -> Reply,
+  second: concurrent fn() -> Reply,
+) -> (Reply, Reply) {
+  (_, first_reply, second_reply) = tasks.all(
+    () => scenes.hold_locks(["lock table hired_wagon in share mode"], 1s),
+    () => {
+      wait(100ms)
+      first()
+    },
+    () => {
+      wait(700ms)
+      second()
+    },
+  )
+
+  (first_reply, second_reply)
+}
+
+test "a longer hire and a new one can't both have a day" {
+  with_hire((ann, bo) => {
+    (longer, new) = overlapping(() => move_end(ann, 1, 25), () => hire(bo, ["W3", "W2"], 25, 26))
+    expect (longer.status() == 204) != (new.status() == 201)
+    expect refused_wagons(if longer.status() == 204 { new } else { longer }) == ["W2"]
+  })
+}
+
+test "a hire's wagons aren't free while its end is being moved" {
+  with_hire((ann, bo) => {
+    (shorter, new) = overlapping(() => move_end(ann, 1, 15), () => hire(bo, ["W1", "W2"], 15, 15))
+    expect shorter.status() == 204 and refused_wagons(new) == ["W1", "W2"]
+  })
+}
+
+test "two changes to one hire take turns" {
+  with_hire((ann, _) => {
+    expect hire(admin(), ["W3"], 10, 20).status() == 201
+    for (id, client) in [(1, ann), (2, admin())] {
+      (cancelled, moved) =
+        overlapping(() => admin().delete("/hires/{id}"), () => move_end(client, id, 25))
+      expect cancelled.status() == 204 and moved.status() == 404
+    }
+  })
+}
+
+test "a wagon or a shipper isn't removed while it's being hired" {
+  path = each("/wagons/W3", "/shippers/2")
+  with_hire((_, bo) => {
+    (hired, removal) = overlapping(() => hire(bo, ["W3"], 10, 20), () => admin().delete(path))
+    expect hired.status() == 201 and is_conflict(removal, "on_hire")
+  })
+}
+
+// Goes on to half a second before the end of the 20th.
+fn go_to_last_moment() {
+  move_clock((time.parse("2027-03-20T23:59:59.500Z") else panic("it's a time")) - Clock.now())
+}
+
+test "a hire that's extended just before midnight keeps its wagons and its shipper just after" {
+  path = each("/wagons/W1", "/shippers/1")
+  with_hire((ann, _) => {
+    go_to_last_moment()
+    (longer, removal) = overlapping(() => move_end(ann, 1, 25), () => admin().delete(path))
+    expect longer.status() == 204 and is_conflict(removal, "on_hire")
+  })
+}
+
+test "a request that waits past midnight for a lock goes by the new day" {
+  with_hire((ann, bo) => {
+    go_to_last_moment()
+    _ = tasks.all(
+      () => scenes.hold_locks(["select from wagon for update"], 1s),
+      () => {
+        wait(100ms)
+        expect is_conflict(move_end(ann, 1, 25), "hire_ended")
+      },
+      () => {
+        wait(100ms)
+        expect hire(bo, ["W3"], 20, 25).status() == 400
+      },
+    )
+  })
+}
+
+test "a slow change to a line class holds up no hire" {
+  with_hire((ann, bo) => {
+    _ = tasks.all(
+      () => scenes.hold_locks(["select from wagon where number = 'W3' for no key update"], 2s),
+      () => {
+        wait(100ms)
+        scenes.put_class("c4", kg_per_axle: 19_000)  // It has rewritten W1 and W2, and waits.
+      },
+      () => {
+        wait(500ms)
+        expect hire(bo.with_timeout(500ms), ["W1", "W2"], 26, 27).end is :status(201)
+        expect move_end(ann.with_timeout(500ms), 1, 25).end is :status(204)
+      },
+    )
+  })
+}
+
+test "whatever fails, a hire has all its wagons or none, and one that was granted is kept" {
+  set_time_limit(5m)
+  with_hire((ann, bo) => {
+    var was_moved = false, was_hired = false
+    simulate(() => {
+      (moved, hired) = tasks.all(() => move_end(ann, 1, 25), () => hire(bo, ["W3", "W2"], 25, 26))
+      was_moved = moved.end is :status(204)
+      was_hired = hired.end is :status(201)
+    })
+
+    // A commit that was cut off may still be on its way, and this waits for it.
+    expect refused_wagons(hire(admin(), ["W1", "W2", "W3"], 20, 26)).size >= 2
+    shown = admin().get("/hires")
+    is_moved = shown.text_at("items.0.to") == march(25)
+    is_hired = shown.int_at("items.size") == 2
+    expect (is_moved or not was_moved) and (is_hired or not was_hired)
+    expect not (is_moved and is_hired)
+    expect shown.json_at("items.0.wagons") == `["W1","W2"]`
+    if is_hired { expect shown.json_at("items.1.wagons") == `["W2","W3"]` }
+    expect bo.get("/wagons/W3/hires").int_at("items.size") == if is_hired { 1 } else { 0 }
   })
 }

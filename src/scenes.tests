@@ -44,7 +44,8 @@ pub fn with_fake_relay(scene: fn()) {
 // Starts a second copy, on a machine of its own, which knows the first one as "server".
 pub fn start_spare_server() {
   arguments = "{settings(mail_relay_address("smtp")).join(" ")} DATABASE_URL={test_db.url}"
-  host("spare").start_service(arguments.replace("127.0.0.1", "server"))
+  host("spare")
+    .start_service("{arguments.replace("127.0.0.1", "server")} HOST=0.0.0.0 HOSTS=spare PORT=8090")
 }
 
 fn with_token(name: Str, token: Str) -> TestClient {

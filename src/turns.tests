@@ -10,7 +10,7 @@ with scenarios
 
 // These stop every route but the lists of classes and shippers, and let anyone sign in.
 const locks: [Sql] = [
-  "lock table wagon, search, fleet_lock",
+  "lock table wagon, search, fleet_lock, hire",
   "lock table shipper in exclusive mode",
 ]
 
@@ -30,6 +30,12 @@ fn requests() -> List<(Caller, Str, Str, Text)> {
     (:ann, "DELETE", "/searches/1", ""),
     (:ann, "GET", "/searches/1/wagons", ""),
     (:ann, "GET", "/searches/1/mails", ""),
+    (:ann, "GET", "/wagons/W2/hires", ""),
+    (:ann, "GET", "/hires", ""),
+    (:ann, "POST", "/hires", scenes.hire_json(["W2"], 21, 22)),
+    (:ann, "GET", "/hires/1", ""),
+    (:ann, "PUT", "/hires/1", scenes.end_json(scenes.march(15))),
+    (:ann, "DELETE", "/hires/1", ""),
     (:staff, "GET", "/wagons", ""),
     (:staff, "PUT", "/wagons/W1", json.encode(WagonBody {})),
     (:staff, "DELETE", "/wagons/W1", ""),
@@ -47,14 +53,28 @@ test "a caller's slow requests hold up nobody else, and each is answered in the 
     (ann, bo) = (add_shipper("ann"), add_shipper("bo"))
     scenes.put_wagon("W1")
     _ = scenes.save_search(ann, "covered")
+    if path.contains("/hires") {
+      scenes.put_wagon("W2")
+      expect scenes.hire(ann, ["W2"], 10, 20).status() == 201
+    }
+
+    // Only the first removal finds its row, and only the first hire finds its wagon free.
+    refusal = if method == "DELETE" {
+      404
+    } else if (method, path) == ("POST", "/hires") {
+      409
+    } else {
+      0
+    }
+
     (busy, other) = if caller is :ann { (ann, admin()) } else { (admin(), ann) }
     _ = tasks.all(
       () => hold_locks(locks, 1s),
       () => {
         wait(100ms)
         statuses = tasks.map_index(20, _ => busy.call(method, path, body).status())
-        expect statuses.count(status => status < 300) == if method == "DELETE" { 1 } else { 20 }
-        expect statuses.all(status => status < 300 or status == 404)
+        expect statuses.count(status => status < 300) == if refusal == 0 { 20 } else { 1 }
+        expect statuses.all(status => status < 300 or status == refusal)
       },
       () => {
         wait(300ms)
