@@ -1,5 +1,6 @@
 import tasks
 import server/scenarios { Reply, anonymous, day, host, move_clock, wait }
+import server/two_worlds
 import ./scenes {
   HireBody, admin, hire, hire_json, is_conflict, march, move_end, refused_wagons, with_hire,
   with_server,
@@ -383,5 +384,28 @@ test "whatever fails, a hire has all its wagons or none, and one that was grante
     expect shown.json_at("items.0.wagons") == `["W1","W2"]`
     if is_hired { expect shown.json_at("items.1.wagons") == `["W2","W3"]` }
     expect bo.get("/wagons/W3/hires").int_at("items.size") == if is_hired { 1 } else { 0 }
+  })
+}
+
+// ## What others can learn
+
+test "Bo can't tell whether a hire is Ann's, or is Cy's or holds wagons back" {
+  set_time_limit(5m)
+  is_cys = each(false, true)
+  two_worlds.run(with_server, worlds => {
+    (ann, bo, cy) = (scenes.add_shipper("ann"), scenes.add_shipper("bo"), scenes.add_shipper("cy"))
+    for number in ["W1", "W2", "W3"] { scenes.put_wagon(number) }
+    _ = worlds.secretly_either(
+      owner: ann,
+      outsiders: [bo, anonymous()],
+      () => hire(ann, ["W1", "W2"], 10, 20),
+      () => hire(if is_cys { cy } else { admin() }, ["W1", "W2"], 10, 20),
+    )
+
+    expect refused_wagons(hire(bo, ["W2", "W3"], 5, 10)) == ["W2"]
+    id = hire(bo, ["W2", "W3"], 5, 9).int_at("id")
+    expect refused_wagons(move_end(bo, id, 10)) == ["W2"]
+    _ = bo.post("/searches", scenes.search_with_days("covered", 10, 20))
+    worlds.also_get(["/hires/1", "/wagons/W2/hires?limit=1"])
   })
 }

@@ -103,11 +103,21 @@ fn set_up_shipper(name: Str) -> Customer {
   shipper = add_shipper(name)
   put_class("c4")
   put_wagon("W1")
-  for _ in 0..2 { _ = save_search(shipper, "depot != '{name}'", name) }
 
-  // Each customer hires their own days of the one wagon.
-  first_day = 10 + 2 * admin().get("/hires").int_at("items.size")
-  for at in first_day..first_day + 2 { expect scenes.hire(shipper, ["W1"], at, at).status() == 201 }
+  // W2 doesn't match. A `next` that both shippers got for the same wagon would look like a leak.
+  put_wagon("W2", WagonBody { covered: false })
+  filter = "covered and depot != '{name}'"
+  for _ in 0..2 { _ = save_search(shipper, filter, name) }
+  with_days = scenes.search_with_days(filter, 5, 6, name)
+  id = shipper.post("/searches", with_days).int_at("id")
+  expect shipper.put("/searches/{id}", with_days).status() == 204
+
+  // Each customer hires the same wagons, on days of their own.
+  first = 10 + 2 * admin().get("/hires").int_at("items.size")
+  for at in [first, first + 2] {
+    expect scenes.hire(shipper, ["W1", "W2"], at, at).status() == 201
+  }
+
   _ = shipper.get("/hires?after={shipper.get("/hires?limit=1").text_at("next")}")
   move_clock(day)  // so that each search has a mail
   wait(2s)
