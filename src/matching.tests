@@ -2,6 +2,7 @@
 // each payload from SPEC.md's words when it's asked.
 import filters
 import json
+import time { Date }
 import server/scenarios {
   PeerResponse, TestClient, checkpoint, day, kill, move_clock, set_peer, start, wait,
 }
@@ -42,7 +43,26 @@ type Slot = Int where 0 <= it <= 4
 // A class may be given another's limits.
 type Change = put_wagon(Slot, Shape) | remove_wagon(Slot) | put_class(Class, Class)
 
-type Model { wagons: Map<Text, WagonBody> = Map(), limits: Map<Text, Class> = Map() }
+// `days` has every day of the hire. One with no owner holds wagons back.
+data Hire { id: Int, owner: Shipper?, wagons: List<Text>, days: List<Date> }
+
+type Model {
+  wagons: Map<Text, WagonBody> = Map(),
+  limits: Map<Text, Class> = Map(),
+  hires: List<Hire> = [],
+}
+
+fn today() -> Date { time.date(Clock.now()) }
+
+fn Hire.has_ended(self) -> Bool { @days.all(date => date < today()) }
+
+fn Model.hires_of(self, number: Str) -> List<Hire> {
+  @hires.filter(hire => hire.wagons.has(number) and not hire.has_ended())
+}
+
+fn is_free(hires: [Hire], number: Str, days: [Date]) -> Bool {
+  days.all(date => not hires.any(hire => hire.wagons.has(number) and hire.days.has(date)))
+}
 
 fn Model.apply(edit self, change: Change) {
   match change {
@@ -50,6 +70,8 @@ fn Model.apply(edit self, change: Change) {
       scenes.put_wagon("W{n}", shape.body())
       @wagons["W{n}"] = shape.body()
     }
+    :remove_wagon(n) if not @hires_of("W{n}").is_empty() =>
+      expect scenes.is_conflict(scenes.admin().delete("/wagons/W{n}"), "on_hire")
     :remove_wagon(n) => {
       status = if @wagons.swap_remove("W{n}") is none { 404 } else { 204 }
       expect scenes.admin().delete("/wagons/W{n}").status() == status
@@ -97,6 +119,13 @@ fn Model.find(self, text: Str) -> List<Text> {
   @wagons.keys().sorted().filter(number => {
     filter.matches(@record(number)) else panic("the record has every field that's searched")
   })
+}
+
+// What a search finds on that date. It has no days if `days` is empty.
+fn Model.find_free(self, filter: Str, days: [Date], on: Date) -> List<Text> {
+  left = days.filter(date => date >= on)
+  if left.is_empty() and not days.is_empty() { return [] }
+  @find(filter).filter(number => is_free(@hires, number, left))
 }
 
 // Every item of a list, as JSON. The pages are small, so that most lists take several.
@@ -234,8 +263,25 @@ type Shipper = ann | bo
 // What the relay does with all of one night's mail.
 type Relay = accepts | refuses | never_confirms
 
+// Days, counted from today. They're few, so that they often overlap, pass or are out of order.
+type Offset = Int where -1 <= it <= 4
+type Length = Int where 0 <= it <= 3
+data Span { start: Offset, extra_days: Length }
+
+fn date_at(offset: Int) -> Date { today().plus_days(offset) else panic("it's in 2027") }
+
+fn Span.days(self) -> List<Date> { date_at(@start).through(date_at(@start + @extra_days)) }
+
+// A caller of none is staff. A hire or a search is picked by its place in the model's list.
+type Hiring =
+  | hire(Shipper?, Slot, Slot, Span)
+  | move_end(Shipper?, Three, Offset)
+  | cancel(Shipper?, Three)
+  | set_days(Three, Span)
+
 type Step =
   | fleet(Change)
+  | hiring(Hiring)
   | save(Shipper, Condition)
   | edit_search(Three, Condition)
   | remove_search(Three)
@@ -248,6 +294,7 @@ data Search {
   id: Int,
   owner: Shipper,
   filter: Text,
+  days: List<Date> = [],
   mails: List<List<Text>> = [],
   is_newest_unconfirmed: Bool = false,
   failed_days: List<Moment> = [],  // since it last had no failure
@@ -256,7 +303,15 @@ data Search {
 // The days of a failure's `since` and `at`.
 fn Search.failure(self) -> (Moment, Moment)? { (try @failed_days.first(), try @failed_days.last()) }
 
-data Shown is json.Json { id: Int, name: Text, filter: Text, mail_failure: Failure? }
+data Shown is json.Json {
+  id: Int,
+  name: Text,
+  filter: Text,
+  free_from: Date?,
+  free_to: Date?,
+  mail_failure: Failure?,
+}
+
 data Entry is json.Json { mail_failure: Failure? }
 
 fn days_of(failure: Failure?) -> (Moment, Moment)? {
@@ -282,6 +337,21 @@ fn Service.new(first: [Shape]) -> Service {
 fn Service.take_step(edit self, step: Step) {
   match step {
     :fleet(change) => @fleet.apply(change)
+    :hiring(:hire(caller, a, b, span)) =>
+      @hire(caller, Set.of(["W{a}", "W{b}"]).keys(), span.days())
+    :hiring(:move_end(caller, at, to)) => @move_end(caller, at, date_at(to))
+    :hiring(:cancel(caller, at)) => @cancel(caller, at)
+    :hiring(:set_days(at, span)) => if edit @searches.get(at) is some(search) {
+      search.days = span.days()
+      (from, to) = ends(search.days)
+      body = json.object()
+        .put("name", search.owner.name)
+        .put("filter", search.filter)
+        .put("free_from", "{from}")
+        .put("free_to", "{to}")
+        .finish()
+      expect @clients[Int(search.owner)].put("/searches/{search.id}", body).status() == 204
+    }
     :save(owner, condition) => {
       id = scenes.save_search(@clients[Int(owner)], condition.text(), owner.name)
       @searches.push(Search { id, owner, filter: condition.text() })
@@ -290,6 +360,7 @@ fn Service.take_step(edit self, step: Step) {
       body = scenes.search_json(condition.text(), search.owner.name)
       expect @clients[Int(search.owner)].put("/searches/{search.id}", body).status() == 204
       search.filter = condition.text()
+      search.days = []
     }
     :remove_search(at) => if at < @searches.size {
       search = @searches.remove(at)
@@ -305,6 +376,83 @@ fn Service.take_step(edit self, step: Step) {
       start([])
     }
     :night(relay) => @pass_night(relay)
+  }
+}
+
+fn ends(days: [Date]) -> (Date, Date) { (days[0], days[days.size - 1]) }
+
+fn Service.client(self, caller: Shipper?) -> TestClient {
+  if caller is some(shipper) { @clients[Int(shipper)] } else { scenes.admin() }
+}
+
+fn Hire.is_for(self, caller: Shipper?) -> Bool { caller is none or caller == @owner }
+
+fn Service.hire(edit self, owner: Shipper?, wagons: List<Text>, days: List<Date>) {
+  (from, to) = ends(days)
+  body = scenes.HireBody { wagons, from: "{from}", to: "{to}" }
+  reply = @client(owner).post("/hires", json.encode(body))
+  taken = wagons.sorted().filter(number => not is_free(@fleet.hires, number, days))
+  if from < today() or wagons.any(number => not @fleet.wagons.has(number)) {
+    expect reply.status() == 400
+  } else if not taken.is_empty() {
+    expect scenes.refused_wagons(reply) == taken
+  } else {
+    expect reply.status() == 201
+    @fleet.hires.push(Hire { id: reply.int_at("id"), owner, wagons: wagons.sorted(), days })
+  }
+}
+
+fn Service.move_end(edit self, caller: Shipper?, at: Three, to: Date) {
+  hire = copy @fleet.hires.get(at) else return
+  reply = @client(caller).put("/hires/{hire.id}", scenes.end_json("{to}"))
+  others = @fleet.hires.filter(other => other.id != hire.id)
+  days = hire.days[0].through(to)
+  taken = hire.wagons.filter(number => not is_free(others, number, days))
+  if not hire.is_for(caller) {
+    expect reply.status() == 404
+  } else if to < today() or to < hire.days[0] {
+    expect reply.status() == 400
+  } else if hire.has_ended() {
+    expect scenes.is_conflict(reply, "hire_ended")
+  } else if not taken.is_empty() {
+    expect scenes.refused_wagons(reply) == taken
+  } else {
+    expect reply.status() == 204
+    @fleet.hires[at].days = days
+  }
+}
+
+fn Service.cancel(edit self, caller: Shipper?, at: Three) {
+  hire = copy @fleet.hires.get(at) else return
+  reply = @client(caller).delete("/hires/{hire.id}")
+  if not hire.is_for(caller) {
+    expect reply.status() == 404
+  } else if caller is not none and hire.days[0] <= today() {
+    expect scenes.is_conflict(reply, "hire_started")
+  } else {
+    expect reply.status() == 204
+    _ = @fleet.hires.remove(at)
+  }
+}
+
+data ShownHire is json.Json { id: Int, shipper: Int?, wagons: List<Text>, from: Date, to: Date }
+
+fn Hire.shown(self) -> Text {
+  (from, to) = ends(@days)
+  shipper = @owner.map(owner => Int(owner) + 1)
+  json.encode(ShownHire { id: @id, shipper, wagons: @wagons, from, to })
+}
+
+fn Service.check_hires(self) {
+  for caller in [some(Shipper.ann), some(Shipper.bo), none] {
+    own = @fleet.hires.filter(hire => hire.is_for(caller))
+    expect items(@client(caller), "/hires") == own.map(hire => hire.shown())
+  }
+
+  for number, _ in @fleet.wagons {
+    taken = @fleet.hires_of(number).map(hire => ends(hire.days)).sorted()
+    expect items(@client(:bo), "/wagons/{number}/hires")
+      == taken.map(((from, to)) => json.object().put("from", "{from}").put("to", "{to}").finish())
   }
 }
 
@@ -325,11 +473,18 @@ fn Model.line(self, number: Str, filter: Str) -> Text {
   line
 }
 
-// Compares all the mail of one night: its address, the search that it names, and each wagon's line.
+fn Search.heading(self, on: Date) -> Text {
+  start = "These wagons newly match your search \"{@owner.name}\""
+  if @days.is_empty() { return "{start}." }
+  (from, to) = ends(@days.filter(date => date >= on))
+  "{start}, and are free from {from} to {to}."
+}
+
+// Compares all the mail of one night: its address, the search that it names, and each of its lines.
 fn Service.pass_night(edit self, relay: Relay) {
   var expected = List<(Text, Text, List<Text>)>()
   for edit search in @searches {
-    new = @fleet.find(search.filter)
+    new = @fleet.find_free(search.filter, search.days, on: date_at(1))
       .filter(number => not search.mails.any(mail => mail.has(number)))
     if new.is_empty() or relay != :refuses { search.failed_days.clear() }
     if new.is_empty() { continue }
@@ -339,7 +494,8 @@ fn Service.pass_night(edit self, relay: Relay) {
     }
 
     subject = "{new.size} new wagon{if new.size == 1 { "" } else { "s" }} for {search.owner.name}"
-    var lines = new.map(number => @fleet.line(number, search.filter))
+    var lines: List<Text> = [search.heading(on: date_at(1)), ""]
+    for number in new { lines.push(@fleet.line(number, search.filter)) }
     if search.is_newest_unconfirmed {
       lines.push("")
       lines.push(
@@ -366,7 +522,7 @@ fn Service.pass_night(edit self, relay: Relay) {
   var mailed = List<(Text, Text, List<Text>)>()
   for address in @addresses {
     for call in since.outgoing_calls("MAIL {address}") {
-      mailed.push((address, call.header("subject"), call.body.lines()[2..].map(line => copy line)))
+      mailed.push((address, call.header("subject"), call.body.lines().map(line => copy line)))
     }
   }
 
@@ -391,9 +547,19 @@ fn Service.check_searches(self) {
     expect for_staff?.at == failing.map(failure => failure.at).max()
     expect failing.is_empty() or failing.any(failure => for_staff == failure)
 
+    expect shown.map(search => (search.free_from, search.free_to))
+      == own.map(search => (copy search.days.first(), copy search.days.last()))
+
     for search in own {
-      expect items(client, "/searches/{search.id}/wagons")
-        == @fleet.find(search.filter).map(number => @fleet.shown(number))
+      found = @fleet.find_free(search.filter, search.days, on: today())
+        .map(number => @fleet.shown(number))
+      expect items(client, "/searches/{search.id}/wagons") == found
+      if not search.days.is_empty() {
+        (from, to) = ends(search.days)
+        query = "filter={search.filter.percent_encode()}&free_from={from}&free_to={to}"
+        expect items(client, "/wagons?{query}") == found
+      }
+
       listed = items(client, "/searches/{search.id}/mails")
         .map(mail => json.parse(mail).at("wagons").decode<List<Text>>())
       expect listed == search.mails.reversed()
@@ -407,6 +573,7 @@ fn compare_with_model(first: [Shape], rounds: [List<Step>]) {
     for steps in rounds {
       for step in steps { service.take_step(step) }
       service.check_searches()
+      service.check_hires()
       service.pass_night(:accepts)
       service.check_searches()
     }
@@ -451,6 +618,54 @@ test "two shippers' searches agree with the model through each kind of step" {
       ],
       [:save(:ann, roomy), :night(:refuses), :save(:ann, either), :restart, :night(:refuses)],
       [:save(:bo, roomy), :night(:never_confirms), :fleet(:put_wagon(3, light)), :night(:refuses)],
+    ],
+  )
+}
+
+const plain_wagon = Shape { tare: 0, axles: 1, length: 2, covered: true, is_at_leeds: true }
+
+test "hires and searches with days agree with the model, night after night" (
+  hires: [(Shipper?, Span); 3],
+  days: [Span; 2],
+  hirings: [Hiring; 12],
+  changes: [Change; 2],
+) {
+  set_time_limit(10m)
+  var first: List<Step> = [:save(:ann, :only(:covered)), :save(:bo, :only(:covered))]
+  for at, span in days { first.push(:hiring(:set_days(at, span))) }
+  for at, (caller, span) in hires { first.push(:hiring(:hire(caller, at, at + 1, span))) }
+  later = hirings.map(hiring => Step.hiring(hiring))
+  compare_with_model(
+    [plain_wagon, plain_wagon, plain_wagon, plain_wagon],
+    [first, copy later[..4], later[4..8] + [:fleet(changes[0])], later[8..] + [:fleet(changes[1])]],
+  )
+}
+
+test "hires agree with the model through each kind of step" {
+  soon = Span { start: 1, extra_days: 1 }
+  next = Span { start: 3, extra_days: 1 }
+  compare_with_model(
+    [plain_wagon, plain_wagon, plain_wagon, plain_wagon],
+    [
+      [
+        :save(:ann, :only(:covered)),
+        :hiring(:set_days(0, Span { start: -1, extra_days: 3 })),
+        :save(:bo, :only(:covered)),
+        :hiring(:set_days(1, Span { start: 2, extra_days: 3 })),
+        :hiring(:hire(:ann, 1, 0, soon)),
+        :hiring(:hire(:bo, 1, 2, soon)),
+        :hiring(:hire(:bo, 1, 2, next)),
+        :hiring(:hire(none, 3, 3, soon)),
+      ],
+      [
+        :hiring(:move_end(:ann, 0, 2)),
+        :hiring(:move_end(:bo, 0, 0)),
+        :hiring(:move_end(:ann, 0, 0)),
+        :hiring(:cancel(:ann, 0)),
+        :fleet(:remove_wagon(0)),
+      ],
+      [:hiring(:move_end(none, 0, 0)), :fleet(:remove_wagon(0)), :hiring(:cancel(:bo, 1))],
+      [:fleet(:put_wagon(0, plain_wagon)), :night(:refuses), :edit_search(0, :only(:covered))],
     ],
   )
 }
