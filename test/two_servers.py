@@ -2,16 +2,19 @@
 """Runs two copies of the built server on one database, with as many classes as they allow.
 
 Both load the fleet while a class changes, answer the longest filter, and share a night's mail.
+Then shippers race each other for wagons, and one takes the most hires that they may.
 WAGONS sets the size of the fleet.
 """
 import http.client
 import json
 import os
+import random
 import re
 import subprocess
 import time
 from concurrent.futures import ThreadPoolExecutor
 from contextlib import ExitStack, contextmanager
+from datetime import datetime, timedelta, timezone
 from urllib.parse import quote
 
 WAGONS = int(os.environ.get("WAGONS", 2500))
@@ -19,15 +22,20 @@ ADMIN = "the-admin-token-for-this-script"
 PORTS = [int(os.environ["PORT"]), int(os.environ["PORT"]) + 1]
 
 
-def call(turn, method, path, body=None, token=ADMIN):
+def send(turn, method, path, body=None, token=ADMIN):
     connection = http.client.HTTPConnection("127.0.0.1", PORTS[turn % 2], timeout=600)
     headers = {"authorization": f"Bearer {token}", "content-type": "application/json"}
     connection.request(method, path, body and json.dumps(body), headers)
     reply = connection.getresponse()
     text = reply.read()
     connection.close()
-    assert reply.status < 300, (method, path[:80], reply.status, text)
-    return json.loads(text) if text else None
+    return reply.status, json.loads(text) if text else None
+
+
+def call(turn, method, path, body=None, token=ADMIN):
+    status, reply = send(turn, method, path, body, token)
+    assert status < 300, (method, path[:80], status, reply)
+    return reply
 
 
 @contextmanager
@@ -70,10 +78,10 @@ def put_class(name, kg_per_axle):
     call(0, "PUT", f"/line-classes/{name}", {"kg_per_axle": kg_per_axle, "kg_per_meter": 6400})
 
 
-def read_pages(path, token):
+def read_pages(path, token, query=""):
     after = ""
     while after is not None:
-        page = call(1, "GET", f"{path}?after={after}", token=token)
+        page = call(1, "GET", f"{path}?after={after}&{query}", token=token)
         yield from page["items"]
         after = page.get("next")
 
@@ -131,3 +139,60 @@ with servers(mail_at=time.time() + 15):
     mails = list(read_pages("/searches/1/mails", ann))
     assert all(mail["status"] == "sent" for mail in mails)
     assert sorted(number for mail in mails for number in mail["wagons"]) == sorted(expected)
+
+START = datetime.now(timezone.utc).date() + timedelta(days=2)  # Midnight may pass meanwhile.
+
+
+def day(n):
+    return str(START + timedelta(days=n))
+
+
+def hire(turn, token, wagons, first, last):
+    return send(turn, "POST", "/hires", {"wagons": [f"W{n}" for n in wagons], "from": day(first), "to": day(last)}, token)
+
+
+def hire_and_move(turn, token):
+    """Returns the hire as it should end up, if it was granted."""
+    rng = random.Random(turn)
+    wagons, first = rng.sample(range(12), 3), rng.randrange(100, 200)
+    status, reply = hire(turn, token, wagons, first, first + 1)
+    if status != 201:
+        assert reply["code"] == "wagons_taken", (status, reply)
+        return None
+    last = first + rng.randrange(8)
+    status, refusal = send(turn + 1, "PUT", f"/hires/{reply['id']}", {"to": day(last)}, token)
+    assert status == 204 or (last > first + 1 and refusal["code"] == "wagons_taken"), (status, refusal)
+    return reply["id"], sorted(f"W{n}" for n in wagons), day(first), day(last if status == 204 else first + 1)
+
+
+with servers(mail_at=time.time() - 60), ThreadPoolExecutor(20) as pool:
+    for name in ["bo", "cy"]:
+        call(0, "POST", "/shippers", {"name": name, "email": f"{name}@example.com"})
+    bo, cy = (call(0, "POST", f"/shippers/{id}/token")["token"] for id in [2, 3])
+
+    with timed("20 races of 20 requests"):
+        for first in range(0, 80, 4):
+            replies = list(pool.map(
+                lambda n: hire(n, [ann, bo][n // 2 % 2], [[1, 2, 3], [3, 2, 1]][n // 4 % 2], first, first + 3), range(20)))
+            refusals = [(status, reply["code"], reply["wagons"]) for status, reply in replies if status != 201]
+            assert refusals == [(409, "wagons_taken", ["W1", "W2", "W3"])] * 19, replies
+
+    with timed("400 hires of a dozen wagons, and moving their ends"):
+        granted = sorted(filter(None, pool.map(lambda n: hire_and_move(n, [ann, bo, ADMIN][n % 3]), range(400))))
+    shown = [(h["id"], h["wagons"], h["from"], h["to"]) for h in read_pages("/hires", ADMIN) if h["from"] >= day(100)]
+    assert shown == granted and len(granted) > 20
+    wagon_days = [(number, n) for _, wagons, first, last in shown for number in wagons
+                  for n in range(100, 210) if first <= day(n) <= last]
+    assert len(set(wagon_days)) == len(wagon_days)
+
+    # Each hundred of the first 2,000 wagons is hired for ten spells of 300 days.
+    with timed("200 hires of 100 wagons"):
+        for n in range(200):
+            first = 300 + n // 20 * 300
+            assert hire(n, cy, range(n % 20 * 100, n % 20 * 100 + 100), first, first + 299)[0] == 201
+    assert hire(0, cy, [0], 250, 250)[1]["code"] == "too_many_hires"
+    assert [len(h["wagons"]) for h in read_pages("/hires", cy)] == [100] * 200
+
+    with timed("reading the free wagons"):
+        free = [w["number"] for w in read_pages("/wagons", bo, f"free_from={day(290)}&free_to={day(300)}")]
+    assert free == sorted(f"W{n}" for n in range(2000, WAGONS))
