@@ -31,6 +31,14 @@ pub fn Days.may_end(self, today: Date) -> Bool {
 
 // Fails with 400 unless there are neither, or both in order.
 pub fn of_search(free_from: Date?, free_to: Date?) -> Days? {
+  claim succeeds == match (free_from, free_to) {
+    (some(first), some(last)) => first <= last
+    (none, none) => true
+    else => false
+  }
+
+  claim if succeeds { result?.from == free_from and result?.to == free_to }
+
   if free_from is none and free_to is none { return none }
   from = error.check_field("free_from", free_from, "is needed with `free_to`")
   to = error.check_field("free_to", free_to, "is needed with `free_from`")
@@ -44,7 +52,18 @@ pub fn of_search(free_from: Date?, free_to: Date?) -> Days? {
 // The days on which a search's wagons have to be free.
 pub type Need = no_days | free_on(Days) | all_passed
 
+spec fn Days.has(self, day: Date) -> Bool { @from <= day and day <= @to }
+
 pub fn Days.need_on(self, today: Date) -> Need {
+  // Each of these days counts from today on, and no other does.
+  claim result is not :no_days
+  claim every day: Date {
+    (result is :free_on(left) and left.has(day)) == (@has(day) and today <= day)
+  }
+
+  // A search whose days have all passed isn't left with none to check, and so finding every wagon.
+  claim if @from <= @to and result is :free_on(left) { left.from <= left.to }
+
   if @to < today { :all_passed } else { :free_on(Days { from: max(@from, today), to: @to }) }
 }
 

@@ -57,7 +57,22 @@ fn show_hire(caller: MaybeStaff<Text>, edit tx: Tx, id: Int) -> Hire {
   error.found(tx.find<Hire>(with_wagons(caller), id))
 }
 
+spec fn may_last(from: Date, to: Date, today: Date) -> Bool {
+  from <= to and today.day_number() <= to.day_number() <= today.day_number() + 3_650
+}
+
 fn add_hire(caller: MaybeStaff<Text>, edit tx: Tx, new: NewHire) -> Created<Added> {
+  // A hire is only granted with all the wagons and days that were asked for, and within the limits.
+  claim if succeeds {
+    any taken.reserve(_, _, _, numbers, reserved) returned _ {
+      numbers == new.wagons and reserved == Days { from: new.from, to: new.to }
+    }
+  }
+
+  claim if succeeds {
+    any days.today(_) returned now { now <= new.from and may_last(new.from, new.to, now) }
+  }
+
   shipper = access.hirer(caller, new.shipper)
   if shipper is some(id) {
     check_input("shipper", access.lock_shipper(caller, edit tx, id), "must be a shipper's id")
@@ -86,6 +101,18 @@ fn add_hire(caller: MaybeStaff<Text>, edit tx: Tx, new: NewHire) -> Created<Adde
 data NewEnd is Json { to: Date }
 
 fn change_hire(caller: MaybeStaff<Text>, edit tx: Tx, id: Int, new: NewEnd) {
+  // A hire that has ended stays as it was. Any other keeps its wagons and its first day.
+  claim if succeeds {
+    any lock_hire(_, _, _) returned held {
+      (any days.today(_) returned now { now <= held.to and may_last(held.from, new.to, now) })
+        and any taken.reserve(_, _, hire_id, numbers, reserved) returned _ {
+          hire_id == id
+            and numbers == held.wagons
+            and reserved == Days { from: held.from, to: new.to }
+        }
+    }
+  }
+
   hire = lock_hire(caller, edit tx, id)
   _ = access.keep_wagons(edit tx, hire.wagons)  // One can only be missing if the hire has ended.
   today = days.today(edit tx)
@@ -100,6 +127,12 @@ fn change_hire(caller: MaybeStaff<Text>, edit tx: Tx, id: Int, new: NewEnd) {
 }
 
 fn cancel_hire(caller: MaybeStaff<Text>, edit tx: Tx, id: Int) {
+  claim if succeeds and caller.staff is none {
+    any lock_hire(_, _, _) returned held {
+      any days.today(_) returned now { now < held.from }
+    }
+  }
+
   hire = lock_hire(caller, edit tx, id)
   if not access.may_cancel(caller, hire.from, days.today(edit tx)) {
     fail error.conflict(code: "hire_started")

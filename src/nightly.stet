@@ -72,6 +72,14 @@ fn write_draft(owner: Owner, edit tx: Tx, search: Search, _was_cut_short: Bool) 
     }
   }
 
+  // The letter gives the days for which the wagons were picked.
+  claim before letter.write(_, _, stated, _, _) {
+    any taken.only_free(_, needed) returned rows {
+      needed == stated
+        and any matching.find(_, searched, _, _) returned _ { identical(searched, rows) }
+    }
+  }
+
   // There's a draft whenever a wagon was found.
   claim if succeeds and result is none {
     any matching.find(_, _, _, _) returned found { found.items.is_empty() }

@@ -40,6 +40,12 @@ data Hired is Row { hire_id: Int, wagon_number: Text, days: Days }
 // Gives the hire all of these wagons, or fails and names those that aren't free. An insert waits
 // for any rival's commit, so everyone goes in order of number, lest two wait for each other.
 pub fn reserve(edit tx: Tx, caller: MaybeStaff<Text>, hire_id: Int, numbers: [Text], days: Days) {
+  claim if succeeds {
+    any wagons_of(_, _, id) returned held {
+      id == hire_id and every number in numbers { held.has(number) }
+    }
+  }
+
   in_order = numbers.sorted()
   rows = in_order.map(number => Hired { hire_id, wagon_number: number, days })
   _ = tx.insert_all(access.hired_wagons(caller), rows, "do nothing")
