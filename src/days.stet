@@ -61,7 +61,7 @@ pub fn Days.need_on(self, today: Date) -> Need {
     (result is :free_on(left) and left.has(day)) == (@has(day) and today <= day)
   }
 
-  // A search whose days have all passed isn't left with none to check, and so finding every wagon.
+  // The days that are left are never empty, since every wagon is free on no days.
   claim if @from <= @to and result is :free_on(left) { left.from <= left.to }
 
   if @to < today { :all_passed } else { :free_on(Days { from: max(@from, today), to: @to }) }
