@@ -219,5 +219,51 @@ pub Migrations is db.Schema {
           add check ((free_from is null) = (free_to is null) and free_from <= free_to)
         """,
     ),
+
+    // A wagon has an id, which it keeps under any number. The id goes with the number that it's
+    // added under, so one that's removed and added again is the same wagon. That id is the number
+    // itself, until a renumbering takes the wagon's id to its new number and gives the old one a
+    // fresh id. `using` fills the column without checking every payload again.
+    db.step(
+      "add_wagon_id",
+      """
+        alter table wagon add column id text;
+        alter table wagon alter id type text collate "C" using number, alter id set not null,
+          add unique (id);
+        create table reassigned_number (
+          number text collate "C" primary key,
+          wagon_id text collate "C" not null);
+        create function wagon_id_of(wanted text) returns text language plpgsql stable as $$
+        begin
+          return coalesce((select wagon_id from reassigned_number where number = wanted), wanted);
+        end $$;
+        create function give_wagon_id() returns trigger language plpgsql as $$
+        begin
+          new.id = wagon_id_of(new.number);
+          return new;
+        end $$;
+        create trigger give_wagon_id before insert on wagon
+          for each row execute function give_wagon_id();
+        create function reassign_numbers() returns trigger language plpgsql as $$
+        begin
+          insert into reassigned_number
+            values (new.number, new.id), (old.number, gen_random_uuid()::text)
+            on conflict (number) do update set wagon_id = excluded.wagon_id;
+          return null;
+        end $$;
+        create trigger reassign_numbers after update of number on wagon
+          for each row when (new.number <> old.number) execute function reassign_numbers()
+        """,
+    ),
+
+    // wagon_number stays as it was mailed. An older build couldn't record a mail.
+    db.step(
+      "mail_by_wagon_id",
+      """
+        alter table mailed_wagon add column wagon_id text, drop constraint mailed_once;
+        alter table mailed_wagon alter wagon_id type text collate "C" using wagon_number,
+          add constraint mailed_once primary key (search_id, wagon_id)
+        """,
+    ).block_rollback(),
   ]
 }

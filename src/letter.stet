@@ -55,6 +55,8 @@ fn line(wagon: Record, classes: [Text]) -> Text {
 
 pub fn number_of(wagon: Record) -> Text { text_field(wagon, "number") }
 
+pub fn id_of(wagon: Record) -> Text { text_field(wagon, "id") }
+
 fn text_field(wagon: Record, name: Str) -> Text {
   :text(text) = field(wagon, name) else panic("this field is a text")
   copy text

@@ -17,18 +17,22 @@ pub data MailRef { search_id: Int, id: Uuid }
 pub fn wagons_not_mailed(owner: Owner, search_id: Int) -> sql.Rows<Wagons> {
   mailed = access.own_mailed_wagons(owner, search_id)
   access.wagons()
-    .where("not exists (select 1 from {mailed} where mailed_wagon.wagon_number = wagon.number)")
+    .where("not exists (select 1 from {mailed} where mailed_wagon.wagon_id = wagon.id)")
 }
 
-data Listed is Row { wagon_number: Text, mail_id: Uuid }
+// A wagon is known by its id. Its number is the one in the mail, and may since have changed.
+pub data Wagon { wagon_id: Text, wagon_number: Text }
+Wagon is Row
 
-pub fn add_draft(edit tx: Tx, owner: Owner, search_id: Int, numbers: [Text]) -> MailRef {
+data Listed is Row { wagon: Wagon, mail_id: Uuid }
+
+pub fn add_draft(edit tx: Tx, owner: Owner, search_id: Int, wagons: [Wagon]) -> MailRef {
   id = row.required(
     tx.execute_one<Uuid>(
       "insert into {access.own_mails(owner, search_id)} (status) values ({Status.draft}) returning id"
     )
   )
-  listed = numbers.map(number => Listed { wagon_number: number, mail_id: id })
+  listed = wagons.map(wagon => Listed { wagon, mail_id: id })
   _ = tx.insert_all(access.own_mailed_wagons(owner, search_id), listed)
   MailRef { search_id, id }
 }

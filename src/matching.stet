@@ -6,7 +6,7 @@ import server/db_query
 import ./access { Wagons }
 import ./fleet { LineClass }
 
-fn describe(wagons: sql.Rows<Wagons>, classes: [LineClass]) -> db_query.Table {
+fn describe(wagons: sql.Rows<Wagons>, classes: [LineClass], with_ids: Bool) -> db_query.Table {
   var fields: List<db_query.FieldOf<Wagons>> = [
     db_query.column("number", :text),
     db_query.column("tare_kg", :int),
@@ -16,6 +16,7 @@ fn describe(wagons: sql.Rows<Wagons>, classes: [LineClass]) -> db_query.Table {
     db_query.column("depot", :text),
   ]
 
+  if with_ids { fields.push(db_query.column("id", :text)) }
   for class in classes {
     fields.push(db_query.json_member("payload_{class.name}", :number, "payload_kg", class.name))
     fields.push(db_query.json_member("unusable_{class.name}", :bool, "unusable", class.name))
@@ -25,15 +26,17 @@ fn describe(wagons: sql.Rows<Wagons>, classes: [LineClass]) -> db_query.Table {
 }
 
 // A page of those `wagons` that match, in order of number. Fails with 400 if the filter names a
-// field that wagons don't have, or compares values of different kinds.
+// field that wagons don't have, or compares values of different kinds. `with_ids` adds the field
+// `id`, which callers of the service never see or filter by.
 pub fn find(
   edit tx: Tx,
   wagons: sql.Rows<Wagons>,
   filter: Filter,
   wanted: db.PageRequest,
+  with_ids: Bool = false,
 ) -> Page<Record> {
   classes = fleet.line_classes(edit tx)
-  query = db_query.build("wagons", filter, [], _ => describe(wagons, classes))
+  query = db_query.build("wagons", filter, [], _ => describe(wagons, classes, with_ids))
   query.record_page_in(edit tx, wanted)
 }
 

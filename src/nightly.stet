@@ -59,15 +59,13 @@ data Draft { mail: MailRef, email: Text, letter: Letter, has_more: Bool, next_ni
 fn write_draft(owner: Owner, edit tx: Tx, search: Search, _was_cut_short: Bool) -> Draft? {
   // The wagons that were found are recorded for this search, and the letter is written from them.
   claim if succeeds and result is some(draft) {
-    any matching.find(_, _, _, _) returned found {
+    any matching.find(_, _, _, _, _) returned found {
       draft.has_more == (found.next is not none)
         and (any letter.write(_, _, _, wagons, _) returned written {
           identical(wagons, found.items[..]) and written == draft.letter
         })
-        and any mailed.add_draft(_, _, search_id, numbers) returned added {
-          search_id == search.id
-            and added == draft.mail
-            and numbers == found.items.map(letter.number_of)
+        and any mailed.add_draft(_, _, search_id, recorded) returned added {
+          search_id == search.id and added == draft.mail and recorded == found.items.map(as_mailed)
         }
     }
   }
@@ -76,13 +74,13 @@ fn write_draft(owner: Owner, edit tx: Tx, search: Search, _was_cut_short: Bool) 
   claim before letter.write(_, _, stated, _, _) {
     any taken.only_free(_, needed) returned rows {
       needed == stated
-        and any matching.find(_, searched, _, _) returned _ { identical(searched, rows) }
+        and any matching.find(_, searched, _, _, _) returned _ { identical(searched, rows) }
     }
   }
 
   // There's a draft whenever a wagon was found.
   claim if succeeds and result is none {
-    any matching.find(_, _, _, _) returned found { found.items.is_empty() }
+    any matching.find(_, _, _, _, _) returned found { found.items.is_empty() }
   }
 
   // A failure is cleared if there's nothing to mail.
@@ -97,7 +95,9 @@ fn write_draft(owner: Owner, edit tx: Tx, search: Search, _was_cut_short: Bool) 
   wanted = db.PageRequest { limit: wagons_per_mail }
   need = days.need_today(edit tx, days.of_search(search.free_from, search.free_to))
   free = taken.only_free(mailed.wagons_not_mailed(owner, search.id), need)
-  page = matching.find(edit tx, free, filter, wanted)
+
+  // The ids come in the same statement, since a number could be another wagon's by the next.
+  page = matching.find(edit tx, free, filter, wanted, with_ids: true)
   if page.items.is_empty() {
     failures.clear(edit tx, owner, search.id)
     run_again_at(edit tx, owner, search, next_night)
@@ -106,7 +106,7 @@ fn write_draft(owner: Owner, edit tx: Tx, search: Search, _was_cut_short: Bool) 
 
   is_in_doubt = mailed.is_newest_unconfirmed(edit tx, owner, search.id)
   Draft {
-    mail: mailed.add_draft(edit tx, owner, search.id, page.items.map(letter.number_of)),
+    mail: mailed.add_draft(edit tx, owner, search.id, page.items.map(as_mailed)),
     email: row.required(tx.one<Text>("select email from {access.own_account(owner)}")),
     letter: letter.write(
       search.name,
@@ -118,6 +118,10 @@ fn write_draft(owner: Owner, edit tx: Tx, search: Search, _was_cut_short: Bool) 
     has_more: page.next is not none,
     next_night,
   }
+}
+
+fn as_mailed(found: filters.Record) -> mailed.Wagon {
+  mailed.Wagon { wagon_id: letter.id_of(found), wagon_number: letter.number_of(found) }
 }
 
 type Outcome = accepted | maybe_sent | deferred | refused

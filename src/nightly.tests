@@ -84,6 +84,32 @@ test "a wagon that leaves and comes back isn't mailed again, except for another 
   })
 }
 
+test "a wagon that was mailed before wagons had ids isn't mailed again, even if it was removed" {
+  rows: [Sql] = [
+    "insert into shipper (name, email) values ('ann', 'ann@example.com')",
+    "insert into wagon values ('W1', 22000, 4, 14040, true, 'Leeds')",
+    "insert into search (shipper_id, name, filter_text) values (1, 'Grain', 'covered')",
+    "insert into mail (search_id, status) values (1, 'sent')",
+    "insert into mailed_wagon select 1, unnest(array['W1', 'W2']), id from mail",
+  ]
+
+  scenes.with_upgraded_server(scenes.migrations_before_ids, rows, () => {
+    for number in ["W2", "W3"] { put_wagon(number) }
+    expect next_mails() == [["W3"]]
+  })
+}
+
+test "a wagon isn't mailed again if another program changes its number" {
+  with_server(() => {
+    _ = set_up_ann()
+    expect next_mails() == [["W1", "W2"]]
+
+    scenes.execute("update wagon set number = 'W7' where number = 'W1'")
+    put_wagon("W1")
+    expect next_mails() == [["W1"]]
+  })
+}
+
 test "mail stops when a search or its shipper is removed" {
   with_server(() => {
     ann = add_shipper("ann")

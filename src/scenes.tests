@@ -19,6 +19,8 @@ pub fn with_server(scene: fn()) {
   with_upgraded_server(database.Migrations.steps.size, [], scene)
 }
 
+pub const migrations_before_ids = 18
+
 // The server starts on a database that has had only its first migrations, and then `inserts`.
 pub fn with_upgraded_server(migrations: Size, inserts: [Sql], scene: fn()) {
   test_db.run(

@@ -56,7 +56,7 @@ test "wagons are filtered, and come a page at a time" {
     expect numbers(first) == ["W1", "W2"]
     expect numbers(admin().get("/wagons?after={first.text_at("next")}")) == ["W3"]
 
-    for filter in ["covered =", "color = 'red'", "axles = 'four'"] {
+    for filter in ["covered =", "color = 'red'", "axles = 'four'", "id = 'W1'"] {
       expect admin().get("/wagons?filter={filter.percent_encode()}").status() == 400
     }
   })
