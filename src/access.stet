@@ -197,12 +197,21 @@ pub fn wagons() -> sql.Rows<Wagons> { Wagons.rows().read_only() }
 
 pub fn line_classes() -> sql.Rows<LineClasses> { LineClasses.rows().read_only() }
 
-// Keeps the wagons from being removed until the commit, and returns whether they all exist. Any
-// stronger lock would wait for a change to a line class, which rewrites every wagon.
+// Keeps the wagons from being removed or renumbered until the commit, and returns whether they all
+// exist. Any stronger lock would wait for a change to a line class, which rewrites every wagon.
 pub fn keep_wagons(edit tx: Tx, numbers: [Text]) -> Bool {
   kept =
     tx.all<Text>("select number from {Wagons.rows()} where number = any({numbers}) for key share")
   kept.size == numbers.size
+}
+
+// The same for a hire's wagons. It goes by their ids, since their numbers may change as it waits.
+pub fn keep_wagons_of(caller: MaybeStaff<Text>, edit tx: Tx, hire_id: Int) {
+  _ = tx.all<Text>("""
+    select number from {Wagons.rows()} where id = any(array(
+      select hired_wagon.wagon_id from {hired_wagons(caller)} where hired_wagon.hire_id = {hire_id}))
+    for key share
+    """)
 }
 
 pub check LockedFleet {

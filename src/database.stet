@@ -265,5 +265,25 @@ pub Migrations is db.Schema {
           add constraint mailed_once primary key (search_id, wagon_id)
         """,
     ).block_rollback(),
+
+    // An ended hire keeps its numbers. So a hire that has begun may come to have a number that
+    // another wagon's had on the same day, and hired_once has to compare ids.
+    db.step(
+      "hire_by_wagon_id",
+      """
+        alter table hired_wagon add column wagon_id text, drop constraint hired_once;
+        alter table hired_wagon alter wagon_id type text collate "C" using wagon_number,
+          alter wagon_id set not null,
+          add constraint hired_once
+            exclude using gist (wagon_id with =, daterange(first_day, last_day, '[]') with &&);
+        create function find_hired_wagon() returns trigger language plpgsql as $$
+        begin
+          new.wagon_id = wagon_id_of(new.wagon_number);
+          return new;
+        end $$;
+        create trigger find_hired_wagon before insert or update of wagon_number, wagon_id
+          on hired_wagon for each row execute function find_hired_wagon()
+        """,
+    ),
   ]
 }

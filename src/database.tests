@@ -247,3 +247,20 @@ test "the database refuses to put a wagon in two hires on one day" {
     }
   })
 }
+
+test "a hire from before wagons had ids still has its wagons" {
+  rows: [Sql] = [
+    "insert into wagon values ('W1', 22000, 4, 14040, true, 'Leeds')",
+    "insert into hire (first_day, last_day) values ('2027-03-10', '2027-03-20')",
+    "insert into hired_wagon values (1, 'W1', '2027-03-10', '2027-03-20')",
+  ]
+
+  scenes.with_upgraded_server(scenes.migrations_before_ids, rows, () => {
+    expect scenes.refused_wagons(scenes.hire(scenes.admin(), ["W1"], 20, 25)) == ["W1"]
+
+    // It's the wagon that's taken, under any number.
+    execute("update wagon set number = 'W7'")
+    put_wagon("W1")
+    expect scenes.refused_wagons(scenes.hire(scenes.admin(), ["W1", "W7"], 20, 25)) == ["W7"]
+  })
+}

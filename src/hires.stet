@@ -114,7 +114,6 @@ fn change_hire(caller: MaybeStaff<Text>, edit tx: Tx, id: Int, new: NewEnd) {
   }
 
   hire = lock_hire(caller, edit tx, id)
-  _ = access.keep_wagons(edit tx, hire.wagons)  // One can only be missing if the hire has ended.
   today = days.today(edit tx)
   wanted = Days { from: hire.from, to: new.to }
   check_input("to", wanted.may_end(today), bad_last_day)
@@ -142,13 +141,14 @@ fn cancel_hire(caller: MaybeStaff<Text>, edit tx: Tx, id: Int) {
 }
 
 // Its shipper is locked too. A hire that's extended just before midnight could otherwise be taken
-// for ended by a request just after it.
+// for ended by a request just after it. Its wagons are locked before their numbers are read.
 fn lock_hire(caller: MaybeStaff<Text>, edit tx: Tx, id: Int) -> Hire {
   if show_hire(caller, edit tx, id).shipper is some(shipper) {
     _ = access.lock_shipper(caller, edit tx, shipper)
   }
 
   _ = error.found(tx.find_for_update<Added>(access.hires(caller), id))
+  access.keep_wagons_of(caller, edit tx, id)
   show_hire(caller, edit tx, id)
 }
 
