@@ -217,6 +217,7 @@ pub fn keep_wagons_of(caller: MaybeStaff<Text>, edit tx: Tx, hire_id: Int) {
 pub check LockedFleet {
   pub wagons: sql.Writable<Wagons, sql.Everyone>,
   pub line_classes: sql.Writable<LineClasses, sql.Everyone>,
+  pub hired_wagons: sql.Writable<HiredWagons, sql.Everyone>,
 }
 
 // Changes to the fleet take turns. Otherwise a wagon that was saved while a class changed could
@@ -225,5 +226,9 @@ pub fn lock_fleet(_: Staff<Text>, edit tx: Tx) -> LockedFleet {
   from constants
 
   _ = row.required(tx.find_for_update<FleetLock>(FleetLock.rows(), 1))
-  LockedFleet { wagons: Wagons.rows(), line_classes: LineClasses.rows() }
+  LockedFleet {
+    wagons: Wagons.rows(),
+    line_classes: LineClasses.rows(),
+    hired_wagons: HiredWagons.rows(),
+  }
 }

@@ -10,7 +10,7 @@ import ./names { Name }
 import ./payload { Build, Limits, Measure, payload_on }
 import ./taken
 
-// There's only one way to spell a number, since it's how a mail knows that it has listed a wagon.
+// There's only one way to spell a number, since it's how a wagon that's added again is known.
 pub type Number = Text
   where 1 <= it.size <= 32 and it.bytes.all(byte => byte is 'A'..='Z' | '0'..='9')
 
@@ -36,6 +36,10 @@ pub fn line_classes(edit tx: Tx) -> List<LineClass> {
   tx.all<LineClass>("select * from {access.line_classes()} order by name")
 }
 
+pub fn has_wagon(edit tx: Tx, number: Number) -> Bool {
+  tx.one<Text>("select number from {access.wagons()} where number = {number}") is not none
+}
+
 pub fn save_wagon(edit tx: Tx, fleet: LockedFleet, number: Number, wagon: Wagon) {
   store(edit tx, fleet, line_classes(edit tx), [Numbered { number, wagon }])
 }
@@ -44,6 +48,17 @@ pub fn remove_wagon(edit tx: Tx, fleet: LockedFleet, number: Number) {
   // The delete comes first, since it waits for anyone who's hiring the wagon.
   tx.must_change("delete from {fleet.wagons} where number = {number}")
   if taken.is_on_hire(edit tx, number) { fail error.conflict(code: "on_hire") }
+}
+
+// The wagon keeps its id, and so its place in the record of what's been mailed (database.stet).
+pub fn renumber_wagon(edit tx: Tx, fleet: LockedFleet, number: Number, new_number: Number) {
+  if not has_wagon(edit tx, number) { fail error.not_found() }
+  if new_number == number { return }
+  if has_wagon(edit tx, new_number) { fail error.conflict(code: "number_in_use") }
+
+  // This comes first, since it waits for anyone who's hiring the wagon or changing its hire.
+  tx.must_change("update {fleet.wagons} set number = {new_number} where number = {number}")
+  taken.renumber(edit tx, fleet, number, new_number)
 }
 
 pub fn save_class(edit tx: Tx, fleet: LockedFleet, name: ClassName, limits: Limits) {

@@ -2,8 +2,8 @@ import tasks
 import server/scenarios { Reply, anonymous, day, host, move_clock, wait }
 import server/two_worlds
 import ./scenes {
-  HireBody, admin, hire, hire_json, is_conflict, march, move_end, refused_wagons, with_hire,
-  with_server,
+  HireBody, admin, hire, hire_json, is_conflict, march, move_end, refused_wagons, renumber,
+  with_hire, with_server,
 }
 
 with scenarios
@@ -240,6 +240,53 @@ test "a wagon that's held back can't be removed either" {
     expect is_conflict(admin().delete("/wagons/W3"), "on_hire")
     expect admin().delete("/hires/2").status() == 204
     expect admin().delete("/wagons/W3").status() == 204
+  })
+}
+
+test "a hire keeps a wagon that's renumbered, and doesn't get one that's given its old number" {
+  with_hire((ann, bo) => {
+    renumber("W1", "W7")
+    renumber("W3", "W1")
+    expect ann.get("/hires/1").json_at("wagons") == `["W2","W7"]`
+    expect bo.get("/wagons/W7/hires").int_at("items.size") == 1
+    expect scenes.numbers(bo.get("/wagons?free_from={march(10)}&free_to={march(10)}")) == ["W1"]
+    expect is_conflict(admin().delete("/wagons/W7"), "on_hire")
+
+    expect move_end(ann, 1, 25).status() == 204
+    expect refused_wagons(hire(bo, ["W1", "W7"], 25, 26)) == ["W7"]
+    expect hire(bo, ["W1"], 10, 26).status() == 201
+  })
+}
+
+test "a hire lists new numbers until the end of its last day, and then stays as it was" {
+  with_hire((ann, _) => {
+    move_clock(day * 15 + 11h + 59m)
+    renumber("W1", "W7")
+
+    move_clock(1m)
+    renumber("W7", "W8")
+    expect admin().delete("/wagons/W2").status() == 204
+    renumber("W8", "W2")
+    expect ann.get("/hires/1").json_at("wagons") == `["W2","W7"]`
+  })
+}
+
+test "a wagon on hire can have the number of one whose ended hire had some of the same days" {
+  was_removed = each(false, true)
+  with_hire((ann, bo) => {
+    expect hire(bo, ["W3"], 15, 25).int_at("id") == 2
+    move_clock(day * 16)
+    if was_removed {
+      expect admin().delete("/wagons/W1").status() == 204
+    } else {
+      renumber("W1", "W7")
+    }
+
+    renumber("W3", "W1")
+    expect move_end(bo, 2, 30).status() == 204
+    expect bo.get("/hires/2").json_at("wagons") == `["W1"]`
+    expect refused_wagons(hire(ann, ["W1", "W2"], 30, 31)) == ["W1"]
+    expect ann.get("/hires/1").body == anns_hire
   })
 }
 

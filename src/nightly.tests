@@ -5,7 +5,8 @@ import server/scenarios {
 }
 import server/test_db
 import ./scenes {
-  WagonBody, add_shipper, admin, put_class, put_wagon, save_search, search_json, with_server,
+  WagonBody, add_shipper, admin, put_class, put_wagon, renumber, save_search, search_json,
+  with_server,
 }
 
 with scenarios
@@ -81,6 +82,34 @@ test "a wagon that leaves and comes back isn't mailed again, except for another 
 
     _ = save_search(ann, "covered")
     expect next_mails() == [["W1", "W2", "W3"]]
+  })
+}
+
+test "a renumbered wagon isn't mailed again, and a new one with its old number is" {
+  with_server(() => {
+    ann = set_up_ann()
+    expect next_mails() == [["W1", "W2"]]
+
+    renumber("W1", "W7")
+    renumber("W2", "W1")
+    expect next_mails().is_empty()
+
+    expect admin().delete("/wagons/W7").status() == 204
+    for number in ["W2", "W7"] { put_wagon(number) }
+    expect next_mails() == [["W2"]]
+    expect ann.get("/searches/1/mails").json_at("items.1.wagons") == `["W1","W2"]`
+  })
+}
+
+test "a wagon that hasn't been mailed still is, under the number of a removed one that was" {
+  with_server(() => {
+    _ = set_up_ann()
+    expect next_mails() == [["W1", "W2"]]
+
+    put_wagon("W3")
+    expect admin().delete("/wagons/W1").status() == 204
+    renumber("W3", "W1")
+    expect next_mails() == [["W1"]]
   })
 }
 

@@ -79,6 +79,16 @@ pub fn put_wagon(number: Str, wagon: WagonBody = WagonBody {}) {
   expect admin().put("/wagons/{number}", json.encode(wagon)).status() == 204
 }
 
+pub fn number_json(number: Str) -> Text { json.object().put("number", number).finish() }
+
+pub fn try_renumber(number: Str, new_number: Str) -> Reply {
+  admin().post("/wagons/{number}/renumber", number_json(new_number))
+}
+
+pub fn renumber(number: Str, new_number: Str) {
+  expect try_renumber(number, new_number).status() == 204
+}
+
 // The numbers of the wagons on a page.
 pub fn numbers(page: Reply) -> List<Text> {
   List.filled_by(page.int_at("items.size"), at => page.text_at("items.{at}.number"))

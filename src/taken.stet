@@ -5,7 +5,7 @@ import json { Json }
 import sql { Row }
 import server/db { Page, Tx }
 import server/http { MaybeStaff }
-import ./access { Wagons }
+import ./access { LockedFleet, Wagons }
 import ./days { Days, Need }
 
 pub fn only_free(take wagons: sql.Rows<Wagons>, need: Need) -> sql.Rows<Wagons> {
@@ -62,6 +62,16 @@ pub fn reserve(edit tx: Tx, caller: MaybeStaff<Text>, hire_id: Int, numbers: [Te
 
 pub fn release(edit tx: Tx, caller: MaybeStaff<Text>, hire_id: Int) {
   tx.execute("delete from {access.hired_wagons(caller)} where hire_id = {hire_id}")
+}
+
+// An ended hire keeps the numbers that it had. Any other has its wagons' present ones, so from
+// today on, a wagon's hires can be found by its number.
+pub fn renumber(edit tx: Tx, fleet: LockedFleet, number: Str, new_number: Str) {
+  today = days.today(edit tx)
+  tx.execute("""
+    update {fleet.hired_wagons} set wagon_number = {new_number}
+    where wagon_number = {number} and last_day >= {today}
+    """)
 }
 
 data Refusal is Json { error: Text, code: Text, wagons: List<Text> }

@@ -39,6 +39,7 @@ fn requests() -> List<(Caller, Str, Str, Text)> {
     (:staff, "GET", "/wagons", ""),
     (:staff, "PUT", "/wagons/W1", json.encode(WagonBody {})),
     (:staff, "DELETE", "/wagons/W1", ""),
+    (:staff, "POST", "/wagons/W1/renumber", scenes.number_json("W1")),
     (:staff, "PUT", "/line-classes/c4", scenes.limits_json(20_000, 8_000)),
     (:staff, "POST", "/shippers", shipper),
     (:staff, "PUT", "/shippers/1", shipper),

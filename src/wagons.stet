@@ -1,6 +1,7 @@
 // Staff keep the wagons' records, and anyone who's signed in may look through them.
 import error
 import filters
+import json { Json }
 import time { Date }
 import server/db { Page, Tx }
 import server/http { SignedIn, Staff }
@@ -18,6 +19,7 @@ pub fn add_routes(edit router: http.Router<Text>) {
   router.query("GET /wagons/:number/hires", list_taken_days)
   router.change("PUT /wagons/:number", put_wagon)
   router.change("DELETE /wagons/:number", remove_wagon)
+  router.change("POST /wagons/:number/renumber", renumber_wagon)
 }
 
 data Wanted is http.Query { filter: Text?, free_from: Date?, free_to: Date? }
@@ -48,15 +50,26 @@ fn list_taken_days(
   number: Number,
   paging: owned.Wanted<100>,
 ) -> Page<Days> {
-  _ = error.found(tx.one<Text>("select number from {access.wagons()} where number = {number}"))
+  if not fleet.has_wagon(edit tx, number) { fail error.not_found() }
   taken.days_of(edit tx, number, paging.page())
 }
 
+fn check_number(number: Str) -> Number {
+  error.check_field("number", Number.of(number), "must be 1 to 32 capitals or digits")
+}
+
 fn put_wagon(staff: Staff<Text>, edit tx: Tx, number: Str, wagon: Wagon) {
-  key = error.check_field("number", Number.of(number), "must be 1 to 32 capitals or digits")
+  key = check_number(number)
   fleet.save_wagon(edit tx, access.lock_fleet(staff, edit tx), key, wagon)
 }
 
 fn remove_wagon(staff: Staff<Text>, edit tx: Tx, number: Number) {
   fleet.remove_wagon(edit tx, access.lock_fleet(staff, edit tx), number)
+}
+
+data NewNumber is Json { number: Text }
+
+fn renumber_wagon(staff: Staff<Text>, edit tx: Tx, number: Number, new: NewNumber) {
+  new_number = check_number(new.number)
+  fleet.renumber_wagon(edit tx, access.lock_fleet(staff, edit tx), number, new_number)
 }

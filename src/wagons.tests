@@ -1,6 +1,9 @@
 import json
-import server/scenarios { anonymous }
-import ./scenes { WagonBody, add_shipper, admin, find, numbers, with_server }
+import server/scenarios { TestClient, anonymous }
+import ./scenes {
+  WagonBody, add_shipper, admin, find, is_conflict, number_json, numbers, renumber, try_renumber,
+  with_server,
+}
 
 with scenarios
 
@@ -59,5 +62,78 @@ test "wagons are filtered, and come a page at a time" {
     for filter in ["covered =", "color = 'red'", "axles = 'four'", "id = 'W1'"] {
       expect admin().get("/wagons?filter={filter.percent_encode()}").status() == 400
     }
+  })
+}
+
+// ## Renumbering
+
+// On C4, W1 carries 58,000 kg and W2 carries 56,000 kg. The scene is given Ann.
+fn with_two_wagons(scene: fn(TestClient)) {
+  with_server(() => {
+    scenes.put_class("c4")
+    scenes.put_wagon("W1")
+    scenes.put_wagon("W2", WagonBody { tare_kg: 24_000, covered: false, depot: "York" })
+    scene(add_shipper("ann"))
+  })
+}
+
+test "a renumbered wagon is the same wagon, in the place that its new number gives it" {
+  with_two_wagons(ann => {
+    renumber("W1", "W7")
+    expect ann.get("/wagons/W7").body
+      == `{"number":"W7","tare_kg":22000,"axles":4,"length_mm":14040,"covered":true,`
+        + `"depot":"Leeds","payload_c4":58000,"unusable_c4":false}`
+    expect ann.get("/wagons/W1").status() == 404
+    expect numbers(ann.get("/wagons")) == ["W2", "W7"]
+  })
+}
+
+test "a renumbering that's refused, or that gives the same number, changes nothing" {
+  with_two_wagons(ann => {
+    before = ann.get("/wagons").body
+    expect is_conflict(try_renumber("W1", "W2"), "number_in_use")
+    for number in ["W7", "W2", "W9"] { expect try_renumber("W9", number).status() == 404 }
+    renumber("W1", "W1")
+
+    for number in ["w7", "W 7", "", "1".repeat(33)] {
+      expect try_renumber("W1", number).status() == 400
+    }
+
+    for body in [`{}`, `{"number":7}`, `{"number":null}`] {
+      expect admin().post("/wagons/W1/renumber", body).status() == 400
+    }
+
+    expect try_renumber("W9", "w7").status() == 400
+    expect ann.post("/wagons/W1/renumber", number_json("W7")).status() == 403
+    expect anonymous().post("/wagons/W1/renumber", number_json("W7")).status() == 401
+    expect ann.get("/wagons").body == before
+
+    renumber("W1", "1".repeat(32))
+    expect numbers(ann.get("/wagons")) == ["1".repeat(32), "W2"]
+  })
+}
+
+test "a renumbered wagon follows a class's changes, and another may have its old number" {
+  with_two_wagons(_ => {
+    renumber("W1", "W7")
+    scenes.put_class("c4", kg_per_axle: 22_500)
+    expect find("payload_c4 = 68000") == ["W7"] and find("payload_c4 = 66000") == ["W2"]
+
+    renumber("W2", "W1")
+    expect find("not covered and depot = 'York' and payload_c4 = 66000") == ["W1"]
+    expect find("true") == ["W1", "W7"]
+  })
+}
+
+test "a saved filter keeps its text, and finds whichever wagon has that number now" {
+  with_two_wagons(ann => {
+    for filter in ["payload_c4 >= 58000", "number = 'W1'"] { _ = scenes.save_search(ann, filter) }
+    renumber("W1", "W7")
+    expect numbers(ann.get("/searches/1/wagons")) == ["W7"]
+    expect numbers(ann.get("/searches/2/wagons")).is_empty()
+    expect ann.get("/searches/2").text_at("filter") == "number = 'W1'"
+
+    renumber("W2", "W1")
+    expect ann.get("/searches/2/wagons").text_at("items.0.depot") == "York"
   })
 }
