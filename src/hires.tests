@@ -3,7 +3,7 @@ import server/scenarios { Reply, anonymous, day, host, move_clock, wait }
 import server/two_worlds
 import ./scenes {
   HireBody, admin, hire, hire_json, is_conflict, march, move_end, refused_wagons, renumber,
-  with_hire, with_server,
+  try_renumber, with_hire, with_server,
 }
 
 with scenarios
@@ -363,6 +363,38 @@ test "a wagon or a shipper isn't removed while it's being hired" {
   })
 }
 
+test "a wagon that's renumbered while it's being hired is in the hire" {
+  with_hire((_, bo) => {
+    (hired, renumbered) =
+      overlapping(() => hire(bo, ["W3"], 10, 20), () => try_renumber("W3", "W7"))
+    expect hired.status() == 201 and renumbered.status() == 204
+    expect bo.get("/hires/2").json_at("wagons") == `["W7"]`
+  })
+}
+
+test "a wagon can't be hired by the number that it's losing" {
+  with_hire((_, bo) => {
+    (renumbered, hired) =
+      overlapping(() => try_renumber("W3", "W7"), () => hire(bo, ["W3"], 10, 20))
+    expect renumbered.status() == 204 and hired.status() == 400
+  })
+}
+
+test "a hire keeps a wagon that's renumbered while its end is being moved" {
+  is_moved_first = each(false, true)
+  with_hire((ann, bo) => {
+    (first, second) = if is_moved_first {
+      overlapping(() => move_end(ann, 1, 25), () => try_renumber("W1", "W7"))
+    } else {
+      overlapping(() => try_renumber("W1", "W7"), () => move_end(ann, 1, 25))
+    }
+
+    expect first.status() == 204 and second.status() == 204
+    expect ann.get("/hires/1").json_at("wagons") == `["W2","W7"]`
+    expect refused_wagons(hire(bo, ["W7"], 25, 25)) == ["W7"]
+  })
+}
+
 // Goes on to half a second before the end of the 20th.
 fn go_to_last_moment() {
   move_clock((time.parse("2027-03-20T23:59:59.500Z") else panic("it's a time")) - Clock.now())
@@ -374,6 +406,15 @@ test "a hire that's extended just before midnight keeps its wagons and its shipp
     go_to_last_moment()
     (longer, removal) = overlapping(() => move_end(ann, 1, 25), () => admin().delete(path))
     expect longer.status() == 204 and is_conflict(removal, "on_hire")
+  })
+}
+
+test "a hire that's extended just before midnight follows a renumbering just after" {
+  with_hire((ann, _) => {
+    go_to_last_moment()
+    (longer, renumbered) = overlapping(() => move_end(ann, 1, 25), () => try_renumber("W1", "W7"))
+    expect longer.status() == 204 and renumbered.status() == 204
+    expect ann.get("/hires/1").json_at("wagons") == `["W2","W7"]`
   })
 }
 
@@ -431,6 +472,21 @@ test "whatever fails, a hire has all its wagons or none, and one that was grante
     expect shown.json_at("items.0.wagons") == `["W1","W2"]`
     if is_hired { expect shown.json_at("items.1.wagons") == `["W2","W3"]` }
     expect bo.get("/wagons/W3/hires").int_at("items.size") == if is_hired { 1 } else { 0 }
+  })
+}
+
+test "whatever fails, a wagon and its hire have the same number, and a renumbering is kept" {
+  set_time_limit(5m)
+  with_hire((ann, _) => {
+    var was_renumbered = false
+    simulate(() => {
+      was_renumbered = try_renumber("W1", "W7").end is :status(204)
+    })
+
+    renumber("W3", "W3")  // This waits for a commit that was cut off.
+    wagons = scenes.find("number != 'W3'")
+    expect wagons == ["W2", "W7"] or (wagons == ["W1", "W2"] and not was_renumbered)
+    expect ann.get("/hires/1").json_at("wagons") == json.encode(wagons)
   })
 }
 

@@ -1,3 +1,4 @@
+import tasks
 import server/db
 import server/scenarios {
   Checkpoint, TestClient, becomes_true, checkpoint, day, kill, mail_relay_address, main_host,
@@ -392,6 +393,30 @@ test "a mail that's drafted keeps its address and its wagons, and the next has t
     put_wagon("W3", WagonBody { covered: false })
     _ = next_mails()
     expect mails_to("ann", since) == [["W1", "W2"]] and mails_to("new", since) == [["W3"]]
+  })
+}
+
+test "a wagon that's renumbered between being found and being recorded is mailed once" {
+  with_server(() => {
+    _ = set_up_ann()
+    put_wagon("W3", WagonBody { covered: false })
+    since = checkpoint()
+    move_clock(16h + 59m + 58s)
+    _ = tasks.all(
+      () => scenes.hold_locks(["lock table mailed_wagon in share mode"], 4s),
+      () => {
+        wait(3s)
+        renumber("W1", "W7")
+        renumber("W3", "W1")
+      },
+    )
+
+    wait(5s)
+    expect mails_to("ann", since) == [["W1", "W2"]]
+    expect next_mails().is_empty()
+
+    put_wagon("W1")
+    expect next_mails() == [["W1"]]
   })
 }
 

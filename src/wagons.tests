@@ -1,5 +1,6 @@
 import json
-import server/scenarios { TestClient, anonymous }
+import tasks
+import server/scenarios { Reply, TestClient, anonymous, host, wait }
 import ./scenes {
   WagonBody, add_shipper, admin, find, is_conflict, number_json, numbers, renumber, try_renumber,
   with_server,
@@ -135,5 +136,62 @@ test "a saved filter keeps its text, and finds whichever wagon has that number n
 
     renumber("W2", "W1")
     expect ann.get("/searches/2/wagons").text_at("items.0.depot") == "York"
+  })
+}
+
+// The wagons' numbers and depots.
+fn depots() -> List<Text> {
+  page = admin().get("/wagons")
+  List.filled_by(page.int_at("items.size"), at => {
+    "{page.text_at("items.{at}.number")} {page.text_at("items.{at}.depot")}"
+  })
+}
+
+// Renumbers W1 to W7 at one server, and sends this request to a second. Neither can write a wagon
+// until both have had time to look.
+fn race_to_w7(method: Str, path: Str, body: Str) -> (Reply, Reply) {
+  scenes.start_spare_server()
+  wait(2s)
+  delay = each(100ms, 200ms, 300ms)
+  (_, first, second) = tasks.all(
+    () => scenes.hold_locks(["lock table wagon in share mode"], 600ms),
+    () => {
+      wait(200ms)
+      try_renumber("W1", "W7")
+    },
+    () => {
+      wait(delay)
+      admin().with_host(host("spare").address()).call(method, path, body)
+    },
+  )
+
+  (first, second)
+}
+
+test "of two wagons that are given one number at once, just one gets it" {
+  with_two_wagons(_ => {
+    (first, second) = race_to_w7("POST", "/wagons/W2/renumber", number_json("W7"))
+    if first.status() == 204 {
+      expect is_conflict(second, "number_in_use") and depots() == ["W2 York", "W7 Leeds"]
+    } else {
+      expect is_conflict(first, "number_in_use") and second.status() == 204
+      expect depots() == ["W1 Leeds", "W7 York"]
+    }
+  })
+}
+
+test "a wagon that's given two numbers at once gets just one" {
+  with_two_wagons(_ => {
+    (first, second) = race_to_w7("POST", "/wagons/W1/renumber", number_json("W8"))
+    expect [first.status(), second.status()].sorted() == [204, 404]
+    expect depots() == ["W2 York", if first.status() == 204 { "W7 Leeds" } else { "W8 Leeds" }]
+  })
+}
+
+test "a class that changes during a renumbering doesn't bring the old number back" {
+  with_two_wagons(_ => {
+    (renumbered, changed) = race_to_w7("PUT", "/line-classes/c4", scenes.limits_json(22_500, 8_000))
+    expect renumbered.status() == 204 and changed.status() == 204
+    expect depots() == ["W2 York", "W7 Leeds"] and find("payload_c4 = 68000") == ["W7"]
   })
 }
