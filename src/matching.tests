@@ -41,7 +41,11 @@ fn Shape.body(self) -> WagonBody {
 type Slot = Int where 0 <= it <= 4
 
 // A class may be given another's limits.
-type Change = put_wagon(Slot, Shape) | remove_wagon(Slot) | put_class(Class, Class)
+type Change =
+  | put_wagon(Slot, Shape)
+  | remove_wagon(Slot)
+  | renumber(Slot, Slot)
+  | put_class(Class, Class)
 
 // `days` has every day of the hire. One with no owner holds wagons back.
 data Hire { id: Int, owner: Shipper?, wagons: List<Text>, days: List<Date> }
@@ -64,6 +68,33 @@ fn is_free(hires: [Hire], number: Str, days: [Date]) -> Bool {
   days.all(date => not hires.any(hire => hire.wagons.has(number) and hire.days.has(date)))
 }
 
+fn Model.can_move(self, from: Str, to: Str) -> Bool { @wagons.has(from) and not @wagons.has(to) }
+
+// The wagon that was `from` is now `to`, and nothing that had that number before is.
+fn renumbered(numbers: [Text], from: Str, to: Str) -> List<Text> {
+  others = numbers.filter(number => number != from and number != to)
+  (if numbers.has(from) { others + [copy to] } else { others }).sorted()
+}
+
+fn Model.renumber(edit self, from: Str, to: Str) {
+  reply = scenes.try_renumber(from, to)
+  if @can_move(from, to) {
+    expect reply.status() == 204
+    @wagons[to] = @wagons.swap_remove(from) else panic("it's there")
+    for edit hire in @hires {
+      if not hire.has_ended() { hire.wagons = renumbered(hire.wagons, from, to) }
+    }
+  } else if not @wagons.has(from) {
+    expect reply.status() == 404
+  } else {
+    expect if from == to {
+      reply.status() == 204
+    } else {
+      scenes.is_conflict(reply, "number_in_use")
+    }
+  }
+}
+
 fn Model.apply(edit self, change: Change) {
   match change {
     :put_wagon(n, shape) => {
@@ -76,6 +107,7 @@ fn Model.apply(edit self, change: Change) {
       status = if @wagons.swap_remove("W{n}") is none { 404 } else { 204 }
       expect scenes.admin().delete("/wagons/W{n}").status() == status
     }
+    :renumber(from, to) => @renumber("W{from}", "W{to}")
     :put_class(class, limits) => {
       scenes.put_class(class.name, limits.kg_per_axle, limits.kg_per_meter)
       @limits[class.name] = limits
@@ -296,6 +328,7 @@ data Search {
   filter: Text,
   days: List<Date> = [],
   mails: List<List<Text>> = [],
+  mailed: List<Text> = [],  // the same wagons, by the numbers that they have now
   is_newest_unconfirmed: Bool = false,
   failed_days: List<Moment> = [],  // since it last had no failure
 }
@@ -336,7 +369,15 @@ fn Service.new(first: [Shape]) -> Service {
 
 fn Service.take_step(edit self, step: Step) {
   match step {
-    :fleet(change) => @fleet.apply(change)
+    :fleet(change) => {
+      if change is :renumber(from, to) and @fleet.can_move("W{from}", "W{to}") {
+        for edit search in @searches {
+          search.mailed = renumbered(search.mailed, "W{from}", "W{to}")
+        }
+      }
+
+      @fleet.apply(change)
+    }
     :hiring(:hire(caller, a, b, span)) =>
       @hire(caller, Set.of(["W{a}", "W{b}"]).keys(), span.days())
     :hiring(:move_end(caller, at, to)) => @move_end(caller, at, date_at(to))
@@ -407,7 +448,10 @@ fn Service.move_end(edit self, caller: Shipper?, at: Three, to: Date) {
   reply = @client(caller).put("/hires/{hire.id}", scenes.end_json("{to}"))
   others = @fleet.hires.filter(other => other.id != hire.id)
   days = hire.days[0].through(to)
-  taken = hire.wagons.filter(number => not is_free(others, number, days))
+
+  // Its days that have passed were its own, whichever wagons had these numbers then.
+  left = days.filter(date => date >= today())
+  taken = hire.wagons.filter(number => not is_free(others, number, left))
   if not hire.is_for(caller) {
     expect reply.status() == 404
   } else if to < today() or to < hire.days[0] {
@@ -485,7 +529,7 @@ fn Service.pass_night(edit self, relay: Relay) {
   var expected = List<(Text, Text, List<Text>)>()
   for edit search in @searches {
     new = @fleet.find_free(search.filter, search.days, on: date_at(1))
-      .filter(number => not search.mails.any(mail => mail.has(number)))
+      .filter(number => not search.mailed.has(number))
     if new.is_empty() or relay != :refuses { search.failed_days.clear() }
     if new.is_empty() { continue }
     if relay == :refuses {
@@ -504,6 +548,7 @@ fn Service.pass_night(edit self, relay: Relay) {
     }
 
     expected.push((@addresses[Int(search.owner)], subject, lines))
+    search.mailed.extend(new)
     search.mails.push(new)
     search.is_newest_unconfirmed = relay == :never_confirms
   }
@@ -666,6 +711,42 @@ test "hires agree with the model through each kind of step" {
       ],
       [:hiring(:move_end(none, 0, 0)), :fleet(:remove_wagon(0)), :hiring(:cancel(:bo, 1))],
       [:fleet(:put_wagon(0, plain_wagon)), :night(:refuses), :edit_search(0, :only(:covered))],
+    ],
+  )
+}
+
+test "renumbered wagons agree with the model, in hires and in mail, night after night" (
+  hires: [(Shipper?, Span); 2],
+  moves: [(Slot, Slot); 12],
+  changes: [Change; 4],
+  hirings: [Hiring; 4],
+) {
+  set_time_limit(10m)
+  var rounds: List<List<Step>> = [[:save(:ann, :only(:covered)), :save(:bo, :only(:number(2, 2)))]]
+  for at, (caller, span) in hires { rounds[0].push(:hiring(:hire(caller, at, at + 1, span))) }
+  for at in 0..4 {
+    steps = moves[at * 3..at * 3 + 3].map(((from, to)) => Step.fleet(:renumber(from, to)))
+    rounds.push(steps + [:fleet(changes[at]), :hiring(hirings[at])])
+  }
+
+  compare_with_model([plain_wagon, plain_wagon, Shape { ..plain_wagon, covered: false }], rounds)
+}
+
+test "wagons that swap numbers, or take a removed one's, agree with the model" {
+  swap: List<Step> = [:fleet(:renumber(0, 4)), :fleet(:renumber(2, 0)), :fleet(:renumber(4, 2))]
+  compare_with_model(
+    [plain_wagon, plain_wagon, Shape { ..plain_wagon, covered: false }],
+    [
+      [
+        :save(:ann, :only(:covered)),
+        :save(:bo, :only(:number(0, 0))),  // number = 'W0'
+        :hiring(:hire(:ann, 0, 1, Span { start: 0, extra_days: 1 })),
+        :hiring(:hire(:bo, 2, 2, Span { start: 0, extra_days: 3 })),
+      ],
+      swap + [:fleet(:renumber(0, 1)), :fleet(:renumber(1, 1)), :fleet(:renumber(3, 1))],
+      swap + [:fleet(:put_wagon(4, plain_wagon)), :hiring(:move_end(:bo, 1, 3))],
+      [:fleet(:remove_wagon(1)), :fleet(:renumber(2, 1)), :fleet(:put_wagon(1, plain_wagon))],
+      [:fleet(:renumber(1, 3)), :fleet(:put_wagon(1, plain_wagon)), :fleet(:renumber(3, 2))],
     ],
   )
 }

@@ -3,6 +3,7 @@
 
 Both load the fleet while a class changes, answer the longest filter, and share a night's mail.
 Then shippers race each other for wagons, and one takes the most hires that they may.
+Last, staff renumber wagons that are on hire, while those hires are changed.
 WAGONS sets the size of the fleet.
 """
 import http.client
@@ -196,3 +197,37 @@ with servers(mail_at=time.time() - 60), ThreadPoolExecutor(20) as pool:
     with timed("reading the free wagons"):
         free = [w["number"] for w in read_pages("/wagons", bo, f"free_from={day(290)}&free_to={day(300)}")]
     assert free == sorted(f"W{n}" for n in range(2000, WAGONS))
+
+    def renumber(turn, number, new_number):
+        status, reply = send(turn, "POST", f"/wagons/{number}/renumber", {"number": new_number})
+        return reply["code"] if status == 409 else status
+
+    def renumber_or_move(turn):
+        rng = random.Random(turn)
+        if turn % 3 == 0:
+            assert send(turn, "PUT", f"/hires/{held}", {"to": day(3400 + turn % 7)}, bo)[0] == 204
+        else:
+            assert renumber(turn, rng.choice(numbers), rng.choice(numbers)) in [204, 404, "number_in_use"]
+
+    def by_tare():
+        """These wagons' tares all differ."""
+        wanted = quote("number in (" + ", ".join(f"'{number}'" for number in numbers) + ")")
+        return sorted(read_pages("/wagons", bo, f"filter={wanted}"), key=lambda w: w["tare_kg"])
+
+    with timed("20 races for one number"):
+        for n in range(100, 140, 2):
+            replies = list(pool.map(lambda at: renumber(at, f"W{at}", f"N{n}"), [n, n + 1]))
+            assert set(replies) == {204, "number_in_use"}, replies
+            winner, loser = [n, n + 1] if replies[0] == 204 else [n + 1, n]
+            assert call(0, "GET", f"/wagons/N{n}")["tare_kg"] == wagon(winner)["tare_kg"]
+            assert call(0, "GET", f"/wagons/W{loser}")["tare_kg"] == wagon(loser)["tare_kg"]
+            assert send(0, "GET", f"/wagons/W{winner}")[0] == 404
+
+    numbers = [f"W{n}" for n in range(20, 26)] + [f"X{n}" for n in range(6)]
+    held = hire(0, bo, range(20, 24), 3400, 3400)[1]["id"]
+    before = by_tare()
+    with timed("400 renumberings of six wagons, and moving the end of a hire that has four"):
+        list(pool.map(renumber_or_move, range(600)))
+    after = by_tare()
+    assert after != before and [w | {"number": ""} for w in after] == [w | {"number": ""} for w in before]
+    assert call(0, "GET", f"/hires/{held}", token=bo)["wagons"] == sorted(w["number"] for w in after[:4])
