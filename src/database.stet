@@ -243,7 +243,7 @@ pub Migrations is db.Schema {
           return new;
         end $$;
         create trigger give_wagon_id before insert on wagon
-          for each row execute function give_wagon_id();
+          for each row when (new.id is null) execute function give_wagon_id();
         create function reassign_numbers() returns trigger language plpgsql as $$
         begin
           insert into reassigned_number

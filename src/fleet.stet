@@ -41,7 +41,7 @@ pub fn has_wagon(edit tx: Tx, number: Number) -> Bool {
 }
 
 pub fn save_wagon(edit tx: Tx, fleet: LockedFleet, number: Number, wagon: Wagon) {
-  store(edit tx, fleet, line_classes(edit tx), [Numbered { number, wagon }])
+  store(edit tx, fleet, line_classes(edit tx), [Numbered { id: none, number, wagon }])
 }
 
 pub fn remove_wagon(edit tx: Tx, fleet: LockedFleet, number: Number) {
@@ -73,7 +73,7 @@ pub fn save_class(edit tx: Tx, fleet: LockedFleet, name: ClassName, limits: Limi
   var after = ""
   loop {
     batch = tx.all<Numbered>("""
-      select number, tare_kg, axles, length_mm, covered, depot from {fleet.wagons}
+      select id, number, tare_kg, axles, length_mm, covered, depot from {fleet.wagons}
       where number > {after} order by number limit {wagons_per_batch}
       """)
     last = batch.last() else break
@@ -82,10 +82,12 @@ pub fn save_class(edit tx: Tx, fleet: LockedFleet, name: ClassName, limits: Limi
   }
 }
 
-data Numbered is Row { number: Text, wagon: Wagon }
+// The database looks up an id that's none, which would be slow for the whole fleet.
+data Numbered is Row { id: Text?, number: Text, wagon: Wagon }
 
 // The Maps are by the name of the class.
 data Stored is Row {
+  id: Text?,
   number: Text,
   wagon: Wagon,
   payload_kg: json.AsText<Map<Text, Int>>,
@@ -125,6 +127,7 @@ fn with_payloads(numbered: Numbered, classes: [LineClass]) -> Stored {
   }
 
   Stored {
+    id: numbered.id,
     number: numbered.number,
     wagon,
     payload_kg: json.AsText(payload_kg),
