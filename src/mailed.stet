@@ -14,10 +14,15 @@ pub Status is Json, Row
 
 pub data MailRef { search_id: Int, id: Uuid }
 
+// The mailed ids are read once, into an object whose keys are quick to look up. With a join or
+// `not exists`, Postgres reads them all again for each wagon if it expects the search to have few.
 pub fn wagons_not_mailed(owner: Owner, search_id: Int) -> sql.Rows<Wagons> {
-  mailed = access.own_mailed_wagons(owner, search_id)
-  access.wagons()
-    .where("not exists (select 1 from {mailed} where mailed_wagon.wagon_id = wagon.id)")
+  access.wagons().where("""
+    not (
+      select coalesce(jsonb_object_agg(mailed_wagon.wagon_id, true), jsonb_build_object())
+      from {access.own_mailed_wagons(owner, search_id)}
+    ) ? wagon.id
+    """)
 }
 
 // A wagon is known by its id. Its number is the one in the mail, and may since have changed.

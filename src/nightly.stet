@@ -72,7 +72,7 @@ fn write_draft(owner: Owner, edit tx: Tx, search: Search, _was_cut_short: Bool) 
 
   // The letter gives the days for which the wagons were picked.
   claim before letter.write(_, _, stated, _, _) {
-    any taken.only_free(_, needed) returned rows {
+    any taken.only_free(_, _, needed) returned rows {
       needed == stated
         and any matching.find(_, searched, _, _, _) returned _ { identical(searched, rows) }
     }
@@ -94,7 +94,7 @@ fn write_draft(owner: Owner, edit tx: Tx, search: Search, _was_cut_short: Bool) 
   filter = filters.parse(search.filter_text)
   wanted = db.PageRequest { limit: wagons_per_mail }
   need = days.need_today(edit tx, days.of_search(search.free_from, search.free_to))
-  free = taken.only_free(mailed.wagons_not_mailed(owner, search.id), need)
+  free = taken.only_free(edit tx, mailed.wagons_not_mailed(owner, search.id), need)
 
   // The ids come in the same statement, since a number could be another wagon's by the next.
   page = matching.find(edit tx, free, filter, wanted, with_ids: true)

@@ -95,7 +95,7 @@ fn remove_search(me: Shipper, edit tx: Tx, id: Int) {
 fn list_results(me: Shipper, edit tx: Tx, id: Int, paging: owned.Wanted<100>) -> http.Response {
   search = show_search(me, edit tx, id)
   need = days.need_today(edit tx, days.of_search(search.free_from, search.free_to))
-  free = taken.only_free(access.wagons(), need)
+  free = taken.only_free(edit tx, access.wagons(), need)
   page = matching.find(edit tx, free, filters.parse(search.filter), paging.page())
   http.json(200, page.json(filters.write_json))
 }

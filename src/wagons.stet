@@ -32,7 +32,8 @@ fn list_wagons(
 ) -> http.Response {
   filter = if wanted.filter is some(text) { filters.parse(text) } else { filters.everything() }
   need = days.need_today(edit tx, days.of_search(wanted.free_from, wanted.free_to))
-  page = matching.find(edit tx, taken.only_free(access.wagons(), need), filter, paging.page())
+  page =
+    matching.find(edit tx, taken.only_free(edit tx, access.wagons(), need), filter, paging.page())
   http.json(200, page.json(filters.write_json))
 }
 
