@@ -1,31 +1,16 @@
 import tasks
 import server/db
 import server/scenarios {
-  Checkpoint, TestClient, becomes_true, checkpoint, day, kill, mail_relay_address, main_host,
-  move_clock, set_peer, start, wait,
+  TestClient, becomes_true, checkpoint, day, kill, mail_relay_address, main_host, move_clock,
+  set_peer, start, wait,
 }
 import server/test_db
 import ./scenes {
-  WagonBody, add_shipper, admin, put_class, put_wagon, renumber, save_search, search_json,
-  with_server,
+  WagonBody, add_shipper, admin, mails_to, next_mails, put_class, put_wagon, renumber, save_search,
+  search_json, with_server,
 }
 
 with scenarios
-
-// The wagons in each mail that a shipper has had.
-fn mails_to(name: Str, since: Checkpoint) -> List<List<Text>> {
-  since.outgoing_calls("MAIL {name}@example.com").map(call => {
-    call.body.lines().filter(line => line.contains(": ")).map(line => copy line.cut(':').0)
-  })
-}
-
-// Lets a day pass, and returns what Ann was mailed.
-fn next_mails() -> List<List<Text>> {
-  since = checkpoint()
-  move_clock(day)
-  wait(5s)
-  mails_to("ann", since)
-}
 
 test "the mail comes at 02:00, to the search's shipper alone" {
   with_server(() => {

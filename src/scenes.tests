@@ -3,7 +3,10 @@
 import json
 import sql
 import server/db { Schema }
-import server/scenarios { Reply, TestClient, as_user, day, host, mail_relay_address, move_clock }
+import server/scenarios {
+  Checkpoint, Reply, TestClient, as_user, checkpoint, day, host, mail_relay_address, move_clock,
+  wait,
+}
 import server/test_db
 import ./database
 import ./fake_relay
@@ -75,9 +78,19 @@ pub data WagonBody is json.Json {
   depot: Text = "Leeds",
 }
 
-pub fn put_wagon(number: Str, wagon: WagonBody = WagonBody {}) {
-  expect admin().put("/wagons/{number}", json.encode(wagon)).status() == 204
+// Staff whose `PUT` of a wagon only adds, and staff whose `PUT` only edits.
+pub fn adder() -> TestClient { admin().with_header("if-none-match", "*") }
+pub fn editor() -> TestClient { admin().with_header("if-match", "*") }
+
+pub fn try_put(client: TestClient, number: Str, wagon: WagonBody = WagonBody {}) -> Reply {
+  client.put("/wagons/{number}", json.encode(wagon))
 }
+
+pub fn put_wagon(number: Str, wagon: WagonBody = WagonBody {}) {
+  expect try_put(admin(), number, wagon).status() == 204
+}
+
+pub fn add_wagon(number: Str) { expect try_put(adder(), number).status() == 204 }
 
 pub fn number_json(number: Str) -> Text { json.object().put("number", number).finish() }
 
@@ -147,6 +160,21 @@ pub fn search_json(filter: Str, name: Str = "Grain") -> Text {
 
 pub fn save_search(shipper: TestClient, filter: Str, name: Str = "Grain") -> Int {
   shipper.post("/searches", search_json(filter, name)).int_at("id")
+}
+
+// The wagons in each mail that a shipper has had.
+pub fn mails_to(name: Str, since: Checkpoint) -> List<List<Text>> {
+  since.outgoing_calls("MAIL {name}@example.com").map(call => {
+    call.body.lines().filter(line => line.contains(": ")).map(line => copy line.cut(':').0)
+  })
+}
+
+// Lets a day pass, and returns what Ann was mailed.
+pub fn next_mails() -> List<List<Text>> {
+  since = checkpoint()
+  move_clock(day)
+  wait(5s)
+  mails_to("ann", since)
 }
 
 // ## Hires

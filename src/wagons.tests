@@ -2,8 +2,8 @@ import json
 import tasks
 import server/scenarios { Reply, TestClient, anonymous, host, wait }
 import ./scenes {
-  WagonBody, add_shipper, admin, find, is_conflict, number_json, numbers, renumber, try_renumber,
-  with_server,
+  WagonBody, add_shipper, adder, admin, editor, find, is_conflict, next_mails, number_json, numbers,
+  renumber, try_put, try_renumber, with_server,
 }
 
 with scenarios
@@ -193,5 +193,38 @@ test "a class that changes during a renumbering doesn't bring the old number bac
     (renumbered, changed) = race_to_w7("PUT", "/line-classes/c4", scenes.limits_json(22_500, 8_000))
     expect renumbered.status() == 204 and changed.status() == 204
     expect depots() == ["W2 York", "W7 Leeds"] and find("payload_c4 = 68000") == ["W7"]
+  })
+}
+
+// ## Adding or editing
+
+const york = WagonBody { depot: "York" }
+
+test "an edit under a wagon's old number makes no copy, and an add doesn't overwrite it" {
+  with_server(() => {
+    (ann, bo) = (add_shipper("ann"), add_shipper("bo"))
+    scenes.put_class("c4")
+    scenes.put_wagon("W1")
+    _ = scenes.save_search(ann, "covered")
+    expect next_mails() == [["W1"]]
+    expect scenes.hire(ann, ["W1"], 3, 7).status() == 201
+    renumber("W1", "W7")
+
+    expect is_conflict(try_put(admin(), "W1", york), "renumbered")
+    expect try_put(editor(), "W1", york).status() == 412
+    expect depots() == ["W7 Leeds"]
+    expect scenes.hire(bo, ["W1"], 3, 7).status() == 400
+    expect scenes.refused_wagons(scenes.hire(bo, ["W7"], 3, 7)) == ["W7"]
+    expect next_mails().is_empty()
+
+    heavy = WagonBody { tare_kg: 30_000 }
+    expect try_put(adder(), "W7", heavy).status() == 412 and find("payload_c4 = 58000") == ["W7"]
+    expect try_put(editor(), "W7", heavy).status() == 204 and find("payload_c4 = 50000") == ["W7"]
+
+    scenes.add_wagon("W1")
+    expect next_mails() == [["W1"]]
+    scenes.put_wagon("W1")
+    expect admin().delete("/wagons/W1").status() == 204
+    scenes.put_wagon("W1")
   })
 }
