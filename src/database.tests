@@ -260,7 +260,7 @@ test "a hire from before wagons had ids still has its wagons" {
 
     // It's the wagon that's taken, under any number.
     execute("update wagon set number = 'W7'")
-    put_wagon("W1")
+    scenes.add_wagon("W1")
     expect scenes.refused_wagons(scenes.hire(scenes.admin(), ["W1", "W7"], 20, 25)) == ["W7"]
   })
 }

@@ -7,7 +7,7 @@ import server/scenarios {
   PeerResponse, TestClient, checkpoint, day, kill, move_clock, set_peer, start, wait,
 }
 import ./failures { Failure }
-import ./scenes { WagonBody }
+import ./scenes { WagonBody, try_put }
 
 with scenarios
 
@@ -43,6 +43,8 @@ type Slot = Int where 0 <= it <= 4
 // A class may be given another's limits.
 type Change =
   | put_wagon(Slot, Shape)
+  | add_wagon(Slot, Shape)
+  | edit_wagon(Slot, Shape)
   | remove_wagon(Slot)
   | renumber(Slot, Slot)
   | put_class(Class, Class)
@@ -52,6 +54,7 @@ data Hire { id: Int, owner: Shipper?, wagons: List<Text>, days: List<Date> }
 
 type Model {
   wagons: Map<Text, WagonBody> = Map(),
+  freed: Set<Text> = Set(),  // by a renumbering, and no wagon has had them since
   limits: Map<Text, Class> = Map(),
   hires: List<Hire> = [],
 }
@@ -81,6 +84,8 @@ fn Model.renumber(edit self, from: Str, to: Str) {
   if @can_move(from, to) {
     expect reply.status() == 204
     @wagons[to] = @wagons.swap_remove(from) else panic("it's there")
+    @freed.add(from)
+    _ = @freed.swap_remove(to)
     for edit hire in @hires {
       if not hire.has_ended() { hire.wagons = renumbered(hire.wagons, from, to) }
     }
@@ -95,12 +100,23 @@ fn Model.renumber(edit self, from: Str, to: Str) {
   }
 }
 
+fn Model.save(edit self, staff: TestClient, number: Str, shape: Shape) {
+  expect try_put(staff, number, shape.body()).status() == 204
+  @wagons[number] = shape.body()
+  _ = @freed.swap_remove(number)
+}
+
 fn Model.apply(edit self, change: Change) {
   match change {
-    :put_wagon(n, shape) => {
-      scenes.put_wagon("W{n}", shape.body())
-      @wagons["W{n}"] = shape.body()
-    }
+    :put_wagon(n, shape) if @freed.has("W{n}") =>
+      expect scenes.is_conflict(try_put(scenes.admin(), "W{n}", shape.body()), "renumbered")
+    :put_wagon(n, shape) => @save(scenes.admin(), "W{n}", shape)
+    :add_wagon(n, shape) if @wagons.has("W{n}") =>
+      expect try_put(scenes.adder(), "W{n}", shape.body()).status() == 412
+    :add_wagon(n, shape) => @save(scenes.adder(), "W{n}", shape)
+    :edit_wagon(n, shape) if not @wagons.has("W{n}") =>
+      expect try_put(scenes.editor(), "W{n}", shape.body()).status() == 412
+    :edit_wagon(n, shape) => @save(scenes.editor(), "W{n}", shape)
     :remove_wagon(n) if not @hires_of("W{n}").is_empty() =>
       expect scenes.is_conflict(scenes.admin().delete("/wagons/W{n}"), "on_hire")
     :remove_wagon(n) => {
@@ -179,7 +195,7 @@ fn Model.check_filter(self, filter: Str) {
 fn Model.change(edit self, change: Change) {
   @apply(change)
   @check_filter("true")
-  if change is :put_wagon(n, _) {
+  if change is :put_wagon(n, _) and @wagons.has("W{n}") {
     expect scenes.admin().get("/wagons/W{n}").body == @shown("W{n}")
   }
 }
@@ -260,6 +276,27 @@ test "searches find what the model finds, after any changes" (
     for change in changes { model.change(change) }
     for search in searches { model.check_filter(search) }
     for condition in conditions { model.check_filter(condition.text()) }
+  })
+}
+
+// There are only three numbers, so that each is freed, taken and left again.
+test "adding, editing, removing and renumbering in any order agree with the model" (
+  steps: [(Slot, Three, Three, Shape); 40],
+) {
+  set_time_limit(5m)
+  scenes.with_server(() => {
+    var model = Model.new([plain_wagon])
+    for (kind, n, other, shape) in steps {
+      changes: [Change; 5] = [
+        :put_wagon(n, shape),
+        :add_wagon(n, shape),
+        :edit_wagon(n, shape),
+        :remove_wagon(n),
+        :renumber(n, other),
+      ]
+
+      model.change(changes[kind])
+    }
   })
 }
 
@@ -744,9 +781,9 @@ test "wagons that swap numbers, or take a removed one's, agree with the model" {
         :hiring(:hire(:bo, 2, 2, Span { start: 0, extra_days: 3 })),
       ],
       swap + [:fleet(:renumber(0, 1)), :fleet(:renumber(1, 1)), :fleet(:renumber(3, 1))],
-      swap + [:fleet(:put_wagon(4, plain_wagon)), :hiring(:move_end(:bo, 1, 3))],
+      swap + [:fleet(:add_wagon(4, plain_wagon)), :hiring(:move_end(:bo, 1, 3))],
       [:fleet(:remove_wagon(1)), :fleet(:renumber(2, 1)), :fleet(:put_wagon(1, plain_wagon))],
-      [:fleet(:renumber(1, 3)), :fleet(:put_wagon(1, plain_wagon)), :fleet(:renumber(3, 2))],
+      [:fleet(:renumber(1, 3)), :fleet(:add_wagon(1, plain_wagon)), :fleet(:renumber(3, 2))],
     ],
   )
 }

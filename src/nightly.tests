@@ -81,7 +81,8 @@ test "a renumbered wagon isn't mailed again, and a new one with its old number i
     expect next_mails().is_empty()
 
     expect admin().delete("/wagons/W7").status() == 204
-    for number in ["W2", "W7"] { put_wagon(number) }
+    scenes.add_wagon("W2")
+    put_wagon("W7")
     expect next_mails() == [["W2"]]
     expect ann.get("/searches/1/mails").json_at("items.1.wagons") == `["W1","W2"]`
   })
@@ -120,7 +121,7 @@ test "a wagon isn't mailed again if another program changes its number" {
     expect next_mails() == [["W1", "W2"]]
 
     scenes.execute("update wagon set number = 'W7' where number = 'W1'")
-    put_wagon("W1")
+    scenes.add_wagon("W1")
     expect next_mails() == [["W1"]]
   })
 }

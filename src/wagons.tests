@@ -147,25 +147,32 @@ fn depots() -> List<Text> {
   })
 }
 
-// Renumbers W1 to W7 at one server, and sends this request to a second. Neither can write a wagon
-// until both have had time to look.
-fn race_to_w7(method: Str, path: Str, body: Str) -> (Reply, Reply) {
+// Sends the first request to one server, and the second to another, a little before or after it.
+// Neither can write a wagon until both have had time to look.
+fn race(
+  first: concurrent fn() -> Reply,
+  second: concurrent fn(TestClient) -> Reply,
+) -> (Reply, Reply) {
   scenes.start_spare_server()
   wait(2s)
   delay = each(100ms, 200ms, 300ms)
-  (_, first, second) = tasks.all(
+  (_, first_reply, second_reply) = tasks.all(
     () => scenes.hold_locks(["lock table wagon in share mode"], 600ms),
     () => {
       wait(200ms)
-      try_renumber("W1", "W7")
+      first()
     },
     () => {
       wait(delay)
-      admin().with_host(host("spare").address()).call(method, path, body)
+      second(admin().with_host(host("spare").address()))
     },
   )
 
-  (first, second)
+  (first_reply, second_reply)
+}
+
+fn race_to_w7(method: Str, path: Str, body: Str) -> (Reply, Reply) {
+  race(() => try_renumber("W1", "W7"), staff => staff.call(method, path, body))
 }
 
 test "of two wagons that are given one number at once, just one gets it" {
@@ -226,5 +233,82 @@ test "an edit under a wagon's old number makes no copy, and an add doesn't overw
     scenes.put_wagon("W1")
     expect admin().delete("/wagons/W1").status() == 204
     scenes.put_wagon("W1")
+  })
+}
+
+test "each number that a wagon has left is refused, until a wagon has it again" {
+  with_server(() => {
+    scenes.put_wagon("W1")
+    renumber("W1", "W7")
+    renumber("W7", "W8")
+    for number in ["W1", "W7"] { expect is_conflict(try_put(admin(), number), "renumbered") }
+    scenes.put_wagon("W2")
+
+    renumber("W8", "W1")
+    expect find("true") == ["W1", "W2"]
+    expect admin().delete("/wagons/W1").status() == 204
+    scenes.put_wagon("W1")
+  })
+}
+
+test "a bad wagon or a bad header gets 400, whatever has become of the number" {
+  with_two_wagons(ann => {
+    renumber("W1", "W8")
+    before = ann.get("/wagons").body
+    var confused: List<TestClient> = [
+      adder().with_header("if-match", "*"),
+      editor().with_header("if-none-match", ""),
+    ]
+    for name in ["if-match", "if-none-match"] {
+      for value in [`"abc"`, `"*"`, "*, *", ""] { confused.push(admin().with_header(name, value)) }
+    }
+
+    for number in ["W1", "W8", "W9"] {
+      for client in confused { expect try_put(client, number, york).status() == 400 }
+      for client in [admin(), adder(), editor()] {
+        expect try_put(client, number, WagonBody { axles: 0 }).status() == 400
+      }
+    }
+
+    expect try_put(editor(), "w1").status() == 400
+    expect try_put(ann, "W1").status() == 403
+    expect ann.get("/wagons").body == before
+  })
+}
+
+test "of two wagons that are only added under one number at once, just one is" {
+  with_server(() => {
+    (first, second) = race(
+      () => try_put(adder(), "W3"),
+      staff => try_put(staff.with_header("if-none-match", "*"), "W3", york),
+    )
+    expect [first.status(), second.status()].sorted() == [204, 412]
+    expect depots() == [if first.status() == 204 { "W3 Leeds" } else { "W3 York" }]
+  })
+}
+
+test "a wagon that's edited and renumbered at once isn't copied" {
+  with_server(() => {
+    scenes.put_wagon("W3")
+    (renumbered, edited) = race(
+      () => try_renumber("W3", "W4"),
+      staff => try_put(staff, "W3", WagonBody { depot: "Hull" }),
+    )
+    expect renumbered.status() == 204
+    if edited.status() == 204 {
+      expect depots() == ["W4 Hull"]
+    } else {
+      expect is_conflict(edited, "renumbered") and depots() == ["W4 Leeds"]
+    }
+  })
+}
+
+test "a wagon that's only edited while it's being removed doesn't come back" {
+  with_server(() => {
+    scenes.put_wagon("W3")
+    (edited, removed) =
+      race(() => try_put(editor(), "W3", york), staff => staff.delete("/wagons/W3"))
+    expect edited.status() is 204 | 412 and removed.status() == 204
+    expect depots().is_empty()
   })
 }
