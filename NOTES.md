@@ -19,6 +19,8 @@
 13. A hire that hasn't ended never loses its shipper or any of its wagons.
 14. Renumbering never loses a wagon, copies one or overwrites another, even when staff ask at once.
 15. A refused renumbering changes nothing.
+16. A `PUT` that only edits never adds a wagon, and one that only adds never changes one, even when staff ask at once.
+17. A refused `PUT` changes nothing.
 
 ## Other rules
 - The service is meant for up to 100,000 wagons. Nothing enforces that.
@@ -47,6 +49,7 @@
 - Staff can't take a shipper past 200 hires, and get `too_many_hires` as the shipper would. Wagons that staff hold back count toward no limit.
 - An ended hire that's given a bad `to`, such as one before today, gets 400 and not `hire_ended`.
 - A bad new number gets 400, even if the wagon is unknown too.
+- A `PUT` of a wagon that repeats a successful one's `Idempotency-Key` and body gets 204 and does nothing, even if its `If-Match` or `If-None-Match` differs.
 - A cancelled hire leaves no record. Staff may cancel one that has ended, and its shipper gets `hire_started`.
 - All hires are numbered together, and a request that's refused as `wagons_taken` uses up an id.
 - A search may be saved with days that have passed, or that are further off than a hire can be.

@@ -187,6 +187,9 @@ pub fn may_cancel(caller: MaybeStaff<Text>, first_day: Date, today: Date) -> Boo
 pub type Wagons {}
 Wagons is tables.Shared { name = "wagon" }
 
+pub type FreedNumbers {}
+FreedNumbers is tables.Shared { name = "freed_number" }
+
 pub type LineClasses {}
 LineClasses is tables.Shared { name = "line_class" }
 
@@ -216,6 +219,7 @@ pub fn keep_wagons_of(caller: MaybeStaff<Text>, edit tx: Tx, hire_id: Int) {
 
 pub check LockedFleet {
   pub wagons: sql.Writable<Wagons, sql.Everyone>,
+  pub freed_numbers: sql.Rows<FreedNumbers>,
   pub line_classes: sql.Writable<LineClasses, sql.Everyone>,
   pub hired_wagons: sql.Writable<HiredWagons, sql.Everyone>,
 }
@@ -228,6 +232,7 @@ pub fn lock_fleet(_: Staff<Text>, edit tx: Tx) -> LockedFleet {
   _ = row.required(tx.find_for_update<FleetLock>(FleetLock.rows(), 1))
   LockedFleet {
     wagons: Wagons.rows(),
+    freed_numbers: FreedNumbers.rows().read_only(),
     line_classes: LineClasses.rows(),
     hired_wagons: HiredWagons.rows(),
   }

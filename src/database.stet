@@ -285,5 +285,25 @@ pub Migrations is db.Schema {
           on hired_wagon for each row execute function find_hired_wagon()
         """,
     ),
+
+    // A number is here if the last wagon to leave it did so by renumbering. Another may have it
+    // now.
+    db.step(
+      "create_freed_number",
+      """
+        create table freed_number (number text collate "C" primary key);
+        create function note_how_wagon_left() returns trigger language plpgsql as $$
+        begin
+          if tg_op = 'DELETE' then
+            delete from freed_number where number = old.number;
+          elsif new.number <> old.number then
+            insert into freed_number values (old.number) on conflict do nothing;
+          end if;
+          return null;
+        end $$;
+        create trigger note_how_wagon_left after delete or update of number on wagon
+          for each row execute function note_how_wagon_left()
+        """,
+    ).ignorable(),
   ]
 }

@@ -40,7 +40,31 @@ pub fn has_wagon(edit tx: Tx, number: Number) -> Bool {
   tx.one<Text>("select number from {access.wagons()} where number = {number}") is not none
 }
 
-pub fn save_wagon(edit tx: Tx, fleet: LockedFleet, number: Number, wagon: Wagon) {
+fn was_freed_by_renumbering(edit tx: Tx, fleet: LockedFleet, number: Number) -> Bool {
+  tx.one<Text>("select number from {fleet.freed_numbers} where number = {number}") is not none
+}
+
+pub type Intent = only_add | only_edit | add_or_edit
+
+pub fn save_wagon(edit tx: Tx, fleet: LockedFleet, number: Number, wagon: Wagon, intent: Intent) {
+  // An edit is only stored if a wagon has the number, and an addition only if none has.
+  claim before store(_, _, _, wagons) {
+    wagons.size == 1 and wagons[0].number == number and any has_wagon(_, asked) returned found {
+      asked == number and if found { intent != :only_add } else { intent != :only_edit }
+    }
+  }
+
+  is_in_use = has_wagon(edit tx, number)
+  match intent {
+    :only_add => if is_in_use { fail error.new(412, "a wagon has this number") }
+    :only_edit => if not is_in_use { fail error.new(412, "no wagon has this number") }
+
+    // This may be meant for the wagon that left, and would then add a copy of it.
+    :add_or_edit => if not is_in_use and was_freed_by_renumbering(edit tx, fleet, number) {
+      fail error.conflict(code: "renumbered")
+    }
+  }
+
   store(edit tx, fleet, line_classes(edit tx), [Numbered { id: none, number, wagon }])
 }
 

@@ -59,9 +59,19 @@ fn check_number(number: Str) -> Number {
   error.check_field("number", Number.of(number), "must be 1 to 32 capitals or digits")
 }
 
-fn put_wagon(staff: Staff<Text>, edit tx: Tx, number: Str, wagon: Wagon) {
+fn intent_of(request: http.Request) -> fleet.Intent {
+  match (request.header("if-match"), request.header("if-none-match")) {
+    (none, none) => :add_or_edit
+    (some("*"), none) => :only_edit
+    (none, some("*")) => :only_add
+    else => fail error.bad_request("send `If-Match: *`, `If-None-Match: *` or neither")
+  }
+}
+
+fn put_wagon(staff: Staff<Text>, edit tx: Tx, request: http.Request, number: Str, wagon: Wagon) {
   key = check_number(number)
-  fleet.save_wagon(edit tx, access.lock_fleet(staff, edit tx), key, wagon)
+  intent = intent_of(request)
+  fleet.save_wagon(edit tx, access.lock_fleet(staff, edit tx), key, wagon, intent)
 }
 
 fn remove_wagon(staff: Staff<Text>, edit tx: Tx, number: Number) {

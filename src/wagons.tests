@@ -255,12 +255,14 @@ test "a bad wagon or a bad header gets 400, whatever has become of the number" {
   with_two_wagons(ann => {
     renumber("W1", "W8")
     before = ann.get("/wagons").body
+
+    // A space arrives as an empty value. With "", the client would leave the header out.
     var confused: List<TestClient> = [
       adder().with_header("if-match", "*"),
-      editor().with_header("if-none-match", ""),
+      editor().with_header("if-none-match", " "),
     ]
     for name in ["if-match", "if-none-match"] {
-      for value in [`"abc"`, `"*"`, "*, *", ""] { confused.push(admin().with_header(name, value)) }
+      for value in [`"abc"`, `"*"`, "*, *", " "] { confused.push(admin().with_header(name, value)) }
     }
 
     for number in ["W1", "W8", "W9"] {
@@ -273,6 +275,18 @@ test "a bad wagon or a bad header gets 400, whatever has become of the number" {
     expect try_put(editor(), "w1").status() == 400
     expect try_put(ann, "W1").status() == 403
     expect ann.get("/wagons").body == before
+  })
+}
+
+test "an addition that's repeated under its key gets the first reply, and does nothing" {
+  with_server(() => {
+    expect try_put(adder().with_header("idempotency-key", "first"), "W1").status() == 204
+    scenes.put_wagon("W1", york)
+    for staff in [adder(), editor()] {
+      expect try_put(staff.with_header("idempotency-key", "first"), "W1").status() == 204
+    }
+
+    expect depots() == ["W1 York"]
   })
 }
 
