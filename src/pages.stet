@@ -1,0 +1,1 @@
+// The query of a route that gives a page of `items`.
