@@ -1,4 +1,4 @@
-import server/scenarios { Reply }
+import server/scenarios { Reply, served_routes }
 import ./scenes { march, numbers, with_hire }
 
 with scenarios
@@ -21,5 +21,47 @@ test "days under a hire's names are refused, and so is any other name that would
     expect unknown_name(ann.get("/searches/1/wagons?filter=covered")) == "filter"
     expect numbers(ann.get("/searches/1/wagons?limit=5")) == ["W1", "W2", "W3"]
     expect ann.get("/healthz?x=1").status() == 200
+  })
+}
+
+// This finds each route by itself, including any that's added later.
+test "no route that gives a page ignores a name in its query" {
+  with_hire((ann, _) => {
+    _ = scenes.save_search(ann, "covered")
+    names = [
+      "after", "filter", "free_from", "free_to", "from", "id", "number", "Limit",
+      "limit[]", "é &=",
+    ]
+
+    var paged_routes = 0
+    for (method, pattern) in served_routes() {
+      if method != "GET" { continue }
+      path = pattern.replace(":id", "1").replace(":number", "W1")
+      client = if ann.get(path).status() == 403 { scenes.admin() } else { ann }
+      plain = client.get(path)
+      expect plain.status() == 200
+      if not plain.body.contains(`"items":`) { continue }
+
+      paged_routes += 1
+      taken = names[..if path == "/wagons" { 4 } else { 1 }]
+      for name in names {
+        if taken.has(name) {
+          expect client.get("{path}?{name}=").body == plain.body
+          continue
+        }
+
+        sent = name.percent_encode()
+        for query in ["{sent}", "{sent}=", "{sent}=1&limit=1", "limit=1&{sent}=1"] {
+          expect unknown_name(client.get("{path}?{query}")) == name
+        }
+      }
+
+      // These have no name, or one that's known.
+      for query in ["", "&", "limit=20", "%6Cimit=20&"] {
+        expect client.get("{path}?{query}").body == plain.body
+      }
+    }
+
+    expect paged_routes == 7
   })
 }
