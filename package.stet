@@ -11,6 +11,9 @@ limits src/main.stet
   only src/nightly may use src/access.searches_for_job
   nobody may use db.unchecked
 
+  // Each route that gives a page refuses the names that it doesn't take.
+  only src/pages may use owned.Wanted.page
+
   // All mail goes through the nightly run, which records it first.
   only src/main, src/nightly may use server/mail
 

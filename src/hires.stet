@@ -12,6 +12,7 @@ import server/verbs { Verbs }
 import ./access { Hires }
 import ./days { Days }
 import ./fleet { Number }
+import ./pages
 import ./taken
 
 pub fn add_routes(edit router: http.Router<Text>) {
@@ -48,8 +49,13 @@ fn with_wagons(caller: MaybeStaff<Text>) -> sql.Rows<Hire> {
     """
 }
 
-fn list_hires(caller: MaybeStaff<Text>, edit tx: Tx, paging: owned.Wanted<100>) -> Page<Hire> {
-  tx.page<Hire>(with_wagons(caller), "id", paging.page())
+fn list_hires(
+  caller: MaybeStaff<Text>,
+  edit tx: Tx,
+  request: http.Request,
+  paging: owned.Wanted<100>,
+) -> Page<Hire> {
+  tx.page<Hire>(with_wagons(caller), "id", pages.wanted(request, paging))
 }
 
 // Someone else's hire gets 404, as if it didn't exist.

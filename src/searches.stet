@@ -17,6 +17,7 @@ import ./mailed
 import ./matching
 import ./names { Name }
 import ./nights { Nights }
+import ./pages
 import ./taken
 
 pub fn add_routes(edit router: http.Router<Text>) {
@@ -52,8 +53,13 @@ fn validate(edit tx: Tx, new: Details) {
   matching.validate(edit tx, new.filter)
 }
 
-fn list_searches(me: Shipper, edit tx: Tx, paging: owned.Wanted<100>) -> Page<Search> {
-  tx.page<Search>(access.own_searches(me.owner), "id", paging.page())
+fn list_searches(
+  me: Shipper,
+  edit tx: Tx,
+  request: http.Request,
+  paging: owned.Wanted<100>,
+) -> Page<Search> {
+  tx.page<Search>(access.own_searches(me.owner), "id", pages.wanted(request, paging))
 }
 
 fn add_search(me: Shipper, edit tx: Tx, new: Details) -> Created<Added> {
@@ -92,14 +98,28 @@ fn remove_search(me: Shipper, edit tx: Tx, id: Int) {
   tx.must_change("delete from {access.own_searches(me.owner)} where id = {id}")
 }
 
-fn list_results(me: Shipper, edit tx: Tx, id: Int, paging: owned.Wanted<100>) -> http.Response {
+fn list_results(
+  me: Shipper,
+  edit tx: Tx,
+  id: Int,
+  request: http.Request,
+  paging: owned.Wanted<100>,
+) -> http.Response {
+  wanted = pages.wanted(request, paging)
   search = show_search(me, edit tx, id)
   need = days.need_today(edit tx, days.of_search(search.free_from, search.free_to))
   free = taken.only_free(edit tx, access.wagons(), need)
-  page = matching.find(edit tx, free, filters.parse(search.filter), paging.page())
+  page = matching.find(edit tx, free, filters.parse(search.filter), wanted)
   http.json(200, page.json(filters.write_json))
 }
 
-fn list_mails(me: Shipper, edit tx: Tx, id: Int, paging: owned.Wanted<20>) -> Page<mailed.Entry> {
-  mailed.history(edit tx, me.owner, show_search(me, edit tx, id).id, paging.page())
+fn list_mails(
+  me: Shipper,
+  edit tx: Tx,
+  id: Int,
+  request: http.Request,
+  paging: owned.Wanted<20>,
+) -> Page<mailed.Entry> {
+  wanted = pages.wanted(request, paging)
+  mailed.history(edit tx, me.owner, show_search(me, edit tx, id).id, wanted)
 }

@@ -14,6 +14,7 @@ import ./days
 import ./failures { Failure }
 import ./hires
 import ./names { Name }
+import ./pages
 
 pub fn add_routes(edit router: http.Router<Text>) {
   router.read("GET /shippers", list_shippers)
@@ -32,7 +33,11 @@ data Added is Json, Row { id: Int }
 data Account is Json, Row { id: Int, name: Text, email: Text, mail_failure: json.AsText<Failure>? }
 
 // Each has the latest failure among their searches. A tie always goes the same way.
-fn list_shippers(staff: Staff<Text>, paging: owned.Wanted<100>) -> Page<Account> {
+fn list_shippers(
+  staff: Staff<Text>,
+  request: http.Request,
+  paging: owned.Wanted<100>,
+) -> Page<Account> {
   accounts: sql.Rows<Account> = """
     select shipper.id, shipper.name, shipper.email, (
       select failing.mail_failure from {access.mail_failures_for_staff(staff)} failing
@@ -41,7 +46,7 @@ fn list_shippers(staff: Staff<Text>, paging: owned.Wanted<100>) -> Page<Account>
     ) as mail_failure
     from {access.shippers_for_staff(staff)}
     """
-  db.page<Account>(accounts, "id", paging.page())
+  db.page<Account>(accounts, "id", pages.wanted(request, paging))
 }
 
 fn add_shipper(staff: Staff<Text>, edit tx: Tx, new: Details) -> Created<Added> {

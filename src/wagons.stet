@@ -11,6 +11,7 @@ import ./access
 import ./days { Days }
 import ./fleet { Number, Wagon }
 import ./matching
+import ./pages
 import ./taken
 
 pub fn add_routes(edit router: http.Router<Text>) {
@@ -28,12 +29,14 @@ fn list_wagons(
   _: SignedIn<Text>,
   edit tx: Tx,
   wanted: Wanted,
+  request: http.Request,
   paging: owned.Wanted<100>,
 ) -> http.Response {
+  wanted_page = pages.wanted(request, paging, other_names: ["filter", "free_from", "free_to"])
   filter = if wanted.filter is some(text) { filters.parse(text) } else { filters.everything() }
   need = days.need_today(edit tx, days.of_search(wanted.free_from, wanted.free_to))
   page =
-    matching.find(edit tx, taken.only_free(edit tx, access.wagons(), need), filter, paging.page())
+    matching.find(edit tx, taken.only_free(edit tx, access.wagons(), need), filter, wanted_page)
   http.json(200, page.json(filters.write_json))
 }
 
@@ -49,10 +52,12 @@ fn list_taken_days(
   _: SignedIn<Text>,
   edit tx: Tx,
   number: Number,
+  request: http.Request,
   paging: owned.Wanted<100>,
 ) -> Page<Days> {
+  wanted = pages.wanted(request, paging)
   if not fleet.has_wagon(edit tx, number) { fail error.not_found() }
-  taken.days_of(edit tx, number, paging.page())
+  taken.days_of(edit tx, number, wanted)
 }
 
 fn check_number(number: Str) -> Number {
