@@ -1,7 +1,7 @@
 # Notes
 
 ## Open questions about the spec
-- **Should past mails and ended hires show a wagon's new number?** Here they don't. A search's list of mails has the numbers that were mailed, and an ended hire has those that its wagons had when it ended, even if other wagons have them now.
+None.
 
 ## Rules that must always hold
 1. A wagon's payload is the most whole kilograms that it can carry, and is never over the axle limit or the meter limit, less tare.
@@ -32,6 +32,7 @@
 - A wagon that's added under the number of a removed one counts as that wagon, unless another has had the number since. One that's added under a number that a renumbering freed is a new wagon.
 - A wagon that's renumbered takes on none of the mail or hires of any wagon that had that number before.
 - A wagon may be renumbered while it's on hire. Its hires that haven't ended keep it, and list its new number.
+- Past mails and ended hires keep the numbers that they had, even if other wagons have those now.
 - A search with nothing new gets no mail. A mail lists at most 1,000 wagons, and the rest follow at once in further mails. After a full mail that's unconfirmed, they follow a quarter of an hour later.
 - A night that the server missed is made up for when it starts. A change of `MAIL_AT` applies to each search after its next run.
 - If the relay is down or defers a mail, the search is run again within about a quarter of an hour. That includes most refusals, such as for spam or a sending limit. A mail that it refuses for a bad address or for its size waits for the next night. Either way, those wagons don't count as mailed.

@@ -100,6 +100,23 @@ test "a wagon that hasn't been mailed still is, under the number of a removed on
   })
 }
 
+test "removing a mistyped wagon and adding it under the right number leaves the mail right" {
+  with_server(() => {
+    _ = save_search(add_shipper("ann"), "covered")
+    put_wagon("G1")
+    expect next_mails() == [["G1"]]
+    expect admin().delete("/wagons/G1").status() == 204
+
+    for (mistyped, number, depot) in [("G1", "G7", "York"), ("G11", "G1", "Leeds")] {
+      put_wagon(mistyped, WagonBody { depot })
+      expect admin().delete("/wagons/{mistyped}").status() == 204
+      put_wagon(number, WagonBody { depot })
+    }
+
+    expect next_mails() == [["G7"]]
+  })
+}
+
 test "a wagon that was mailed before wagons had ids isn't mailed again, even if it was removed" {
   rows: [Sql] = [
     "insert into shipper (name, email) values ('ann', 'ann@example.com')",
