@@ -338,6 +338,24 @@ test "the log gives the relay's reason, at whichever stage it's given" {
   })
 }
 
+test "the log names a mail that's refused or unconfirmed, and none that's sent" {
+  with_ann(ann => {
+    since = checkpoint()
+    _ = refuse_ann(ann)
+    expect since.was_logged(`the mail for search 1 ended as refused: "550 5.1.1 no such user"`)
+
+    Relay.follow(Rule { stage: :last_line, words: none })
+    pass(day)
+    expect since.was_logged(`the mail for search 1 ended as maybe_sent: "the `)
+
+    Relay.follow(none)
+    put_wagon("W2")
+    last_night = checkpoint()
+    pass(day)
+    expect delivered() == ["ann@example.com W2"] and not last_night.was_logged("ended as")
+  })
+}
+
 test "a relay that hangs up partway through a mail loses none of its wagons" {
   with_ann(_ => {
     Relay.follow(Rule { stage: :body, words: none })

@@ -2,8 +2,8 @@ import tasks
 import server/scenarios { Reply, anonymous, day, host, move_clock, wait }
 import server/two_worlds
 import ./scenes {
-  HireBody, admin, hire, hire_json, is_conflict, march, move_end, refused_wagons, renumber,
-  try_renumber, with_hire, with_server,
+  HireBody, admin, bad_field, hire, hire_json, is_conflict, march, move_end, refused_wagons,
+  renumber, try_renumber, with_hire, with_server,
 }
 
 with scenarios
@@ -82,6 +82,18 @@ test "a hire that makes no sense is refused, even if its wagons are taken too" {
     expect admin().post("/hires", w3_until("2037-03-02", shipper: 2)).status() == 201
     expect bo.get("/hires").json_at("items")
       == `[{"id":2,"shipper":2,"wagons":["W3"],"from":"2027-03-05","to":"2037-03-02"}]`
+  })
+}
+
+test "a bad hire's refusal names its first bad field" {
+  scenes.with_shippers((ann, _) => {
+    move_clock(day * 4)  // to the 5th
+    expect bad_field(hire(ann, ["W9"], 6, 6)) == "wagons"
+    expect bad_field(hire(ann, ["W1"], 4, 6)) == "from"
+    expect bad_field(hire(ann, ["W9"], 4, 6)) == "wagons"
+    expect bad_field(hire(ann, ["W1"], 7, 6)) == "to"
+    expect bad_field(ann.post("/hires", hire_json(["W1"], 6, 6, shipper: 1))) == "shipper"
+    expect bad_field(admin().post("/hires", hire_json(["W1"], 6, 6, shipper: 99))) == "shipper"
   })
 }
 

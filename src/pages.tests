@@ -1,5 +1,5 @@
 import server/scenarios { Reply, served_routes }
-import ./scenes { march, numbers, with_hire }
+import ./scenes { bad_field, march, numbers, with_hire, with_shippers }
 
 with scenarios
 
@@ -63,5 +63,43 @@ test "no route that gives a page ignores a name in its query" {
     }
 
     expect paged_routes == 7
+  })
+}
+
+test "an unknown name is refused before a search or a wagon is looked for" {
+  with_shippers((ann, bo) => {
+    _ = scenes.save_search(ann, "covered")
+    paths = [
+      "/searches/1/wagons", "/searches/1/mails", "/searches/99/wagons", "/searches/99/mails",
+      "/wagons/W9/hires",
+    ]
+
+    for path in paths {
+      expect bo.get(path).status() == 404
+      expect unknown_name(bo.get("{path}?x=1")) == "x"
+    }
+  })
+}
+
+test "a page has 1 to 20 mails, or 1 to 100 of anything else" {
+  with_shippers((ann, _) => {
+    _ = scenes.save_search(ann, "covered")
+    largest_limits = [
+      ("/searches/1/mails", 20),
+      ("/searches/1/wagons", 100),
+      ("/searches", 100),
+      ("/wagons", 100),
+      ("/wagons/W1/hires", 100),
+      ("/hires", 100),
+      ("/shippers", 100),
+    ]
+
+    for (path, largest) in largest_limits {
+      client = if path == "/shippers" { scenes.admin() } else { ann }
+      expect client.get("{path}?limit={largest}").status() == 200
+      for limit in [0, largest + 1] {
+        expect bad_field(client.get("{path}?limit={limit}")) == "limit"
+      }
+    }
   })
 }

@@ -177,6 +177,22 @@ pub fn next_mails() -> List<List<Text>> {
   mails_to("ann", since)
 }
 
+// There's the class c4 and the wagon W1. The scene is given Ann and Bo.
+pub fn with_shippers(scene: fn(TestClient, TestClient)) {
+  with_server(() => {
+    (ann, bo) = (add_shipper("ann"), add_shipper("bo"))
+    put_class("c4")
+    put_wagon("W1")
+    scene(ann, bo)
+  })
+}
+
+// The field that a 400 names.
+pub fn bad_field(reply: Reply) -> Text {
+  expect reply.status() == 400
+  reply.text_at("field")
+}
+
 // ## Hires
 
 pub fn march(day_of_month: Int) -> Text { "2027-03-{day_of_month.zero_pad(2)}" }
@@ -220,11 +236,9 @@ pub fn refused_wagons(reply: Reply) -> List<Text> {
 // It's noon on the 5th, and Ann has hire 1, of W1 and W2 from the 10th to the 20th. W3 is free, and
 // all three carry 58,000 kg on C4. The scene is given Ann and Bo.
 pub fn with_hire(scene: fn(TestClient, TestClient)) {
-  with_server(() => {
+  with_shippers((ann, bo) => {
     move_clock(day * 4 + 3h)
-    (ann, bo) = (add_shipper("ann"), add_shipper("bo"))
-    put_class("c4")
-    for number in ["W1", "W2", "W3"] { put_wagon(number) }
+    for number in ["W2", "W3"] { put_wagon(number) }
     expect hire(ann, ["W2", "W1"], 10, 20).int_at("id") == 1
     scene(ann, bo)
   })

@@ -70,6 +70,18 @@ test "a search is its shipper's alone" {
   })
 }
 
+test "a shipper with 200 searches can edit one, and has to remove one to save another" {
+  scenes.with_shippers((ann, _) => {
+    for _ in 0..200 { _ = save_search(ann, "covered") }
+    expect scenes.is_conflict(ann.post("/searches", search_json("covered")), "too_many_searches")
+    expect ann.post("/searches", search_json("color = 'red'")).status() == 400
+    expect ann.put("/searches/1", search_json("not covered")).status() == 204
+
+    expect ann.delete("/searches/1").status() == 204
+    expect ann.post("/searches", search_json("covered")).status() == 201
+  })
+}
+
 test "two searches that are saved at once can't both be a shipper's 200th" {
   with_server(() => {
     ann = add_shipper("ann")

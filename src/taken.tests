@@ -1,6 +1,8 @@
 // Searches with days.
 import server/scenarios { Reply, TestClient, checkpoint, day, move_clock, wait }
-import ./scenes { WagonBody, admin, hire, march, numbers, put_wagon, search_with_days, with_hire }
+import ./scenes {
+  WagonBody, admin, bad_field, hire, march, numbers, put_wagon, search_with_days, with_hire,
+}
 
 with scenarios
 
@@ -53,6 +55,14 @@ test "a list's days come as a pair, in order" {
 
     for query in bad_days { expect list(bo, query).status() == 400 }
     expect bo.get("/wagons?filter=color&free_from={march(1)}&free_to={march(2)}").status() == 400
+  })
+}
+
+test "a refusal of a list's days names the one that's missing or out of order" {
+  scenes.with_shippers((ann, _) => {
+    expect bad_field(ann.get("/wagons?free_from={march(20)}")) == "free_to"
+    expect bad_field(ann.get("/wagons?free_to={march(20)}")) == "free_from"
+    expect bad_field(ann.get("/wagons?free_from={march(22)}&free_to={march(21)}")) == "free_to"
   })
 }
 
@@ -141,6 +151,21 @@ test "a taken wagon is mailed once it comes free, and never again" {
     expect ann.delete("/hires/{id}").status() == 204
     expect bo.put("/searches/1", search_with_days(the_filter, 21, 25)).status() == 204
     expect next_mail().is_empty() and results(bo) == ["W1", "W2", "W3"]
+  })
+}
+
+test "a taken wagon that's renumbered and edited is mailed as it is when it comes free" {
+  scenes.with_shippers((ann, bo) => {
+    move_clock(3h)  // to noon
+    expect hire(ann, ["W1"], 2, 6).status() == 201
+    expect bo.post("/searches", search_with_days("unusable_c4", 2, 6)).status() == 201
+    scenes.renumber("W1", "W7")
+    expect scenes.try_put(scenes.editor(), "W7", WagonBody { tare_kg: 80_000 }).status() == 204
+    expect ann.get("/hires/1").json_at("wagons") == `["W7"]`
+    expect next_mail().is_empty()
+
+    expect admin().delete("/hires/1").status() == 204
+    expect next_mail()[2..] == ["W7: Leeds, covered, unusable on c4"]
   })
 }
 

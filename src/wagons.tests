@@ -66,6 +66,18 @@ test "wagons are filtered, and come a page at a time" {
   })
 }
 
+test "a backslash puts a quote in a filter's text, and only ASCII letters' case is ignored" {
+  with_server(() => {
+    scenes.put_wagon("W1", WagonBody { depot: "King's Lynn" })
+    scenes.put_wagon("W2", WagonBody { depot: "Köln" })
+    expect find(`depot = 'King\'s Lynn'`) == ["W1"]
+    doubled = "depot = 'King''s Lynn'"
+    expect admin().get("/wagons?filter={doubled.percent_encode()}").status() == 400
+    expect find("depot contains 'KöLN'") == ["W2"]
+    expect find("depot contains 'KÖLN'").is_empty()
+  })
+}
+
 // ## Renumbering
 
 // On C4, W1 carries 58,000 kg and W2 carries 56,000 kg. The scene is given Ann.
