@@ -15,6 +15,7 @@ import server/mail
 import server/row
 import ./access
 import ./days
+import ./endings { Ending }
 import ./failures
 import ./letter { Letter }
 import ./mailed { MailRef }
@@ -124,16 +125,7 @@ fn as_mailed(found: filters.Record) -> mailed.Wagon {
   mailed.Wagon { wagon_id: letter.id_of(found), wagon_number: letter.number_of(found) }
 }
 
-type Outcome = accepted | maybe_sent | deferred | refused
-
-data Attempt {
-  mail: MailRef,
-  outcome: Outcome,
-  reason: Text,
-  was_told_to_wait: Bool,  // A mail is also deferred if the relay is lost, or the draft has gone.
-  has_more: Bool,
-  next_night: Moment,
-}
+data Attempt { mail: MailRef, ending: Ending, has_more: Bool, next_night: Moment }
 
 fn send(post: Post, owner: Owner, draft: Draft) -> Attempt {
   // A draft is offered to the relay once, with its own words, for its own address alone.
@@ -153,109 +145,76 @@ fn send(post: Post, owner: Owner, draft: Draft) -> Attempt {
       and result.has_more == draft.has_more
       and result.next_night == draft.next_night
       and any mail.try_send_smtp_if(_, _, _, _, _, _) returned answer {
-        result.outcome == outcome_of(answer)
+        result.ending.agrees_with(answer)
       }
   }
 
-  // Trouble with the service itself is never put down to this mail.
-  claim if succeeds and result.was_told_to_wait { mail.try_send_smtp_if returned :retry(_) }
+  ending = deliver(post.relay, owner, draft.mail, message_of(draft, post.sender))
+  Attempt { mail: draft.mail, ending, has_more: draft.has_more, next_night: draft.next_night }
+}
 
-  address = smtp.Address.parse(draft.email) else panic("an address is checked before it's saved")
-  message = smtp.Mail {
-    sender: smtp.Mailbox { name: "Wagon Fleet Search", address: post.sender },
-    to: [smtp.Mailbox { name: "", address }],
+fn message_of(draft: Draft, sender: smtp.Address) -> smtp.Mail {
+  recipient = smtp.Address.parse(draft.email) else panic("an address is checked before it's saved")
+  smtp.Mail {
+    sender: smtp.Mailbox { name: "Wagon Fleet Search", address: sender },
+    to: [smtp.Mailbox { name: "", address: recipient }],
     subject: draft.letter.subject,
     text: draft.letter.text,
   }
+}
 
+fn deliver(relay: mail.Relay, owner: Owner, draft: MailRef, take message: smtp.Mail) -> Ending {
   // The relay can't deliver the mail until this closure has returned true.
-  var is_draft = true, listener = refusal.Listener()
-  verdict = offer(post.relay, "{draft.mail.id}", message, edit listener, () => {
-    claim if succeeds and result { mailed.commit_to_sending(owner, draft.mail) returned true }
+  var is_draft = true
+  (verdict, words) = offer(relay, "{draft.id}", message, () => {
+    claim if succeeds and result { mailed.commit_to_sending(owner, draft) returned true }
 
     is_draft = false
-    mailed.commit_to_sending(owner, draft.mail)
+    mailed.commit_to_sending(owner, draft)
   })
 
   // Failing slows every search down until the relay is back. The next run forgets the draft.
   if is_draft and verdict is :busy(reason) { fail copy reason }
-
-  words = listener.reason()
-  Attempt {
-    mail: draft.mail,
-    outcome: outcome_of(verdict),
-    was_told_to_wait: verdict is :retry(_) and words is not none,  // `:busy` is about the service.
-    reason: words else describe(verdict),
-    has_more: draft.has_more,
-    next_night: draft.next_night,
-  }
+  endings.of(verdict, words)
 }
 
-// `confirm` is written outside this `with`, so the listener doesn't hear it talk to the database.
+// Returns the library's verdict, and the relay's words if it turned the mail down. `confirm` is
+// written outside this `with`, so the listener doesn't hear it talk to the database.
 fn offer(
   relay: mail.Relay,
   key: Str,
   take message: smtp.Mail,
-  edit listener: refusal.Listener,
   confirm: fn() -> Bool fails error.Error,
-) -> error.Verdict<Text> {
-  with Net = edit listener { mail.try_send_smtp_if(relay, key, message, confirm) }
-}
-
-// In the library's words, for when the relay had none.
-fn describe(verdict: error.Verdict<Text>) -> Text {
-  match verdict {
-    :done(_) => "the mail was accepted"
-    :outcome_unknown(why) | :retry(why) | :busy(why) | :give_up(why, _) => why.operator_message()
-  }
-}
-
-fn outcome_of(verdict: error.Verdict<Text>) -> Outcome {
-  claim (result is :accepted) == (verdict is :done(_))
-  claim (result is :maybe_sent) == (verdict is :outcome_unknown(_))
-  claim (result is :refused) == (verdict is :give_up(_, _))
-
-  match verdict {
-    :done(_) => :accepted
-    :outcome_unknown(_) => :maybe_sent
-    :retry(_) | :busy(_) => :deferred
-    :give_up(_, _) => :refused
-  }
+) -> (error.Verdict<Text>, Text?) {
+  var listener = refusal.Listener()
+  verdict = with Net = edit listener { mail.try_send_smtp_if(relay, key, message, confirm) }
+  (verdict, listener.reason())
 }
 
 fn settle(owner: Owner, edit tx: Tx, found: Search?, attempt: Attempt) {
   // A mail that may have arrived is never forgotten, and one that surely didn't always is.
-  claim if attempt.outcome is :accepted | :maybe_sent { mailed.forget never called }
-  claim if succeeds and found is not none and attempt.outcome is :deferred | :refused {
+  claim if attempt.ending is :sent | :unconfirmed(_) { mailed.forget never called }
+  claim if succeeds
+      and found is not none
+      and attempt.ending is :turned_down(_, _) | :interrupted(_) {
     mailed.forget(mail: attempt.mail) returned _
   }
 
   // A mail is marked as sent if the relay accepted it, and not otherwise.
-  claim before mailed.confirm(_, _, sent) { sent == attempt.mail and attempt.outcome is :accepted }
-  claim if succeeds and found is not none and attempt.outcome is :accepted {
-    mailed.confirm returned _
-  }
+  claim before mailed.confirm(_, _, sent) { sent == attempt.mail and attempt.ending is :sent }
+  claim if succeeds and found is not none and attempt.ending is :sent { mailed.confirm returned _ }
 
   // A failure is recorded for this search, with its reason, just when the relay turned the mail
   // down.
-  claim if succeeds and found is some(search) and attempt.outcome is :refused {
-    failures.record(search_id: search.id, outcome: :refused, reason: attempt.reason) returned _
+  claim if succeeds and found is some(search) and attempt.ending is :turned_down(how, why) {
+    failures.record(search_id: search.id, outcome: how, reason: why) returned _
   }
 
-  claim if succeeds
-      and found is some(search)
-      and attempt.outcome is :deferred
-      and attempt.was_told_to_wait {
-    failures.record(search_id: search.id, outcome: :deferred, reason: attempt.reason) returned _
-  }
-
-  claim before failures.record(_, _, _, _, _) {
-    attempt.outcome is :refused or (attempt.outcome is :deferred and attempt.was_told_to_wait)
-  }
+  claim before failures.record(_, _, _, _, _) { attempt.ending is :turned_down(_, _) }
 
   // It's cleared just when the mail has gone, or may have.
-  claim before failures.clear(_, _, _) { attempt.outcome is :accepted | :maybe_sent }
-  claim if succeeds and found is some(search) and attempt.outcome is :accepted | :maybe_sent {
+  claim before failures.clear(_, _, _) { attempt.ending is :sent | :unconfirmed(_) }
+  claim if succeeds and found is some(search) and attempt.ending is :sent | :unconfirmed(_) {
     failures.clear(search_id: search.id) returned _
   }
 
@@ -269,51 +228,50 @@ fn settle(owner: Owner, edit tx: Tx, found: Search?, attempt: Attempt) {
   claim run_again_at.calls.size <= 1
 
   search = found else return
-  match attempt.outcome {
-    :accepted => mailed.confirm(edit tx, owner, attempt.mail)
-    :maybe_sent => {}
-    :deferred | :refused => mailed.forget(edit tx, owner, attempt.mail)
-  }
-
-  match attempt.outcome {
-    :accepted | :maybe_sent => failures.clear(edit tx, owner, search.id)
-    :refused => failures.record(edit tx, owner, search.id, :refused, attempt.reason)
-    :deferred => if attempt.was_told_to_wait {
-      failures.record(edit tx, owner, search.id, :deferred, attempt.reason)
+  match attempt.ending {
+    :sent => {
+      mailed.confirm(edit tx, owner, attempt.mail)
+      failures.clear(edit tx, owner, search.id)
     }
+    :unconfirmed(_) => failures.clear(edit tx, owner, search.id)
+    :turned_down(outcome, reason) => {
+      mailed.forget(edit tx, owner, attempt.mail)
+      failures.record(edit tx, owner, search.id, outcome, reason)
+    }
+    :interrupted(_) => mailed.forget(edit tx, owner, attempt.mail)
   }
 
-  if attempt.outcome != :accepted {
-    tx.log_after_commit(
-      "the mail for search {search.id} ended as {attempt.outcome}: {attempt.reason}"
-    )
-  }
-
+  if attempt.ending.log_line(search.id) is some(line) { tx.log_after_commit(line) }
   run_again_at(edit tx, owner, search, next_run(attempt, now(search)))
 }
 
+// Whether the mail didn't go, but may if it's tried again.
+spec fn can_retry(ending: Ending) -> Bool { ending is :turned_down(:deferred, _) | :interrupted(_) }
+
 fn next_run(attempt: Attempt, ended_at: Moment) -> Moment {
-  // Wagons that didn't fit in the mail follow it, and a deferred mail is tried again.
-  claim if attempt.has_more and attempt.outcome is :accepted { result == ended_at }
-  claim if attempt.outcome is :deferred or (attempt.has_more and attempt.outcome is :maybe_sent) {
+  // Wagons that didn't fit in the mail follow it, and a deferred or interrupted mail is tried
+  // again.
+  claim if attempt.has_more and attempt.ending is :sent { result == ended_at }
+  claim if can_retry(attempt.ending) or (attempt.has_more and attempt.ending is :unconfirmed(_)) {
     result == ended_at + 15m
   }
 
   // Otherwise the search is done for the night.
-  claim if attempt.outcome is :refused or (not attempt.has_more and attempt.outcome != :deferred) {
+  claim if attempt.ending is :turned_down(:refused, _)
+      or not (attempt.has_more or can_retry(attempt.ending)) {
     result == attempt.next_night
   }
 
   // However a mail ends, it can't put off the next night's by more than a quarter of an hour.
   claim result <= max(attempt.next_night, ended_at + 15m)
 
-  match attempt.outcome {
-    :accepted if attempt.has_more => ended_at
+  match attempt.ending {
+    :sent if attempt.has_more => ended_at
 
     // A relay that's dropping mail would otherwise use up all the search's wagons in a moment.
-    :maybe_sent if attempt.has_more => ended_at + retry_wait
-    :deferred => ended_at + retry_wait
-    :accepted | :maybe_sent | :refused => attempt.next_night
+    :unconfirmed(_) if attempt.has_more => ended_at + retry_wait
+    :turned_down(:deferred, _) | :interrupted(_) => ended_at + retry_wait
+    :sent | :unconfirmed(_) | :turned_down(:refused, _) => attempt.next_night
   }
 }
 
