@@ -1,7 +1,9 @@
 import decimal
+import filters { Filter, Record }
 
 fn wagon(number: Str, is_covered: Bool, payload_a: Int) -> Record {
   var record = Record()
+  record["id"] = :text("never shown")
   record["number"] = :text(number)
   record["depot"] = :text("Leeds")
   record["covered"] = :bool(is_covered)
@@ -13,9 +15,14 @@ fn wagon(number: Str, is_covered: Bool, payload_a: Int) -> Record {
   record
 }
 
+fn letter_for(search_name: Str, filter: Filter, records: [Record]) -> Letter {
+  classes = fields.classes_named(filter)
+  write(search_name, :no_days, records.map(record => fields.summarize(record, classes)))
+}
+
 test "a letter gives each wagon's payload on the classes that the search names" {
   filter = filters.parse("payload_c4 > 0 and payload_c4 < 60000 or unusable_a")
-  letter = write("Grain", filter, :no_days, [wagon("W1", true, 42_000), wagon("W2", false, 0)])
+  letter = letter_for("Grain", filter, [wagon("W1", true, 42_000), wagon("W2", false, 0)])
   expect letter.subject == "2 new wagons for Grain"
   expect letter.text == """
     These wagons newly match your search "Grain".
@@ -27,7 +34,7 @@ test "a letter gives each wagon's payload on the classes that the search names" 
 }
 
 test "a search may name no class" {
-  letter = write("Any", filters.everything(), :no_days, [wagon("W1", true, 0)])
+  letter = letter_for("Any", filters.everything(), [wagon("W1", true, 0)])
   expect letter.subject == "1 new wagon for Any"
   expect letter.text.ends_with("\nW1: Leeds, covered\n")
 }

@@ -14,15 +14,14 @@ import server/jobs_sql
 import server/mail
 import server/row
 import ./access
-import ./days
 import ./endings { Ending }
 import ./failures
+import ./fields { Summary }
 import ./letter { Letter }
 import ./mailed { MailRef }
-import ./matching
+import ./matching { Criteria, Found }
 import ./nights { Nights }
 import ./refusal
-import ./taken
 
 pub type Post { pub relay: mail.Relay, pub sender: smtp.Address }
 
@@ -60,28 +59,27 @@ data Draft { mail: MailRef, email: Text, letter: Letter, has_more: Bool, next_ni
 fn write_draft(owner: Owner, edit tx: Tx, search: Search, _was_cut_short: Bool) -> Draft? {
   // The wagons that were found are recorded for this search, and the letter is written from them.
   claim if succeeds and result is some(draft) {
-    any matching.find(_, _, _, _, _) returned found {
-      draft.has_more == (found.next is not none)
-        and (any letter.write(_, _, _, wagons, _) returned written {
-          identical(wagons, found.items[..]) and written == draft.letter
+    any matching.for_mail(_, _, _, _) returned found {
+      draft.has_more == (found.page.next is not none)
+        and (any letter.write(_, _, wagons, _) returned written {
+          identical(wagons, found.page.items[..]) and written == draft.letter
         })
         and any mailed.add_draft(_, _, search_id, recorded) returned added {
-          search_id == search.id and added == draft.mail and recorded == found.items.map(as_mailed)
+          search_id == search.id
+            and added == draft.mail
+            and recorded == found.page.items.map(as_mailed)
         }
     }
   }
 
   // The letter gives the days for which the wagons were picked.
-  claim before letter.write(_, _, stated, _, _) {
-    any taken.only_free(_, _, needed) returned rows {
-      needed == stated
-        and any matching.find(_, searched, _, _, _) returned _ { identical(searched, rows) }
-    }
+  claim before letter.write(_, stated, _, _) {
+    any matching.for_mail(_, _, _, _) returned found { found.need == stated }
   }
 
   // There's a draft whenever a wagon was found.
   claim if succeeds and result is none {
-    any matching.find(_, _, _, _, _) returned found { found.items.is_empty() }
+    any matching.for_mail(_, _, _, _) returned found { found.page.items.is_empty() }
   }
 
   // A failure is cleared if there's nothing to mail.
@@ -93,12 +91,13 @@ fn write_draft(owner: Owner, edit tx: Tx, search: Search, _was_cut_short: Bool) 
   mailed.forget_drafts(edit tx, owner, search.id)
   failures.clear_if_mailed_since(edit tx, owner, search.id)
   filter = filters.parse(search.filter_text)
-  wanted = db.PageRequest { limit: wagons_per_mail }
-  need = days.need_today(edit tx, days.of_search(search.free_from, search.free_to))
-  free = taken.only_free(edit tx, mailed.wagons_not_mailed(owner, search.id), need)
+  Found { page, need } = matching.for_mail(
+    edit tx,
+    mailed.wagons_not_mailed(owner, search.id),
+    Criteria { filter, free_from: search.free_from, free_to: search.free_to },
+    db.PageRequest { limit: wagons_per_mail },
+  )
 
-  // The ids come in the same statement, since a number could be another wagon's by the next.
-  page = matching.find(edit tx, free, filter, wanted, with_ids: true)
   if page.items.is_empty() {
     failures.clear(edit tx, owner, search.id)
     run_again_at(edit tx, owner, search, next_night)
@@ -109,20 +108,14 @@ fn write_draft(owner: Owner, edit tx: Tx, search: Search, _was_cut_short: Bool) 
   Draft {
     mail: mailed.add_draft(edit tx, owner, search.id, page.items.map(as_mailed)),
     email: row.required(tx.one<Text>("select email from {access.own_account(owner)}")),
-    letter: letter.write(
-      search.name,
-      filter,
-      need,
-      page.items,
-      if is_in_doubt { search.id } else { none },
-    ),
+    letter: letter.write(search.name, need, page.items, if is_in_doubt { search.id } else { none }),
     has_more: page.next is not none,
     next_night,
   }
 }
 
-fn as_mailed(found: filters.Record) -> mailed.Wagon {
-  mailed.Wagon { wagon_id: letter.id_of(found), wagon_number: letter.number_of(found) }
+fn as_mailed(wagon: Summary) -> mailed.Wagon {
+  mailed.Wagon { wagon_id: wagon.id, wagon_number: wagon.number }
 }
 
 data Attempt { mail: MailRef, ending: Ending, has_more: Bool, next_night: Moment }

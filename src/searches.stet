@@ -14,11 +14,10 @@ import ./access { Shipper }
 import ./days
 import ./failures { Failure }
 import ./mailed
-import ./matching
+import ./matching { Criteria }
 import ./names { Name }
 import ./nights { Nights }
 import ./pages
-import ./taken
 
 pub fn add_routes(edit router: http.Router<Text>) {
   router.query("GET /searches", list_searches)
@@ -50,7 +49,7 @@ Search is Row { filter as "filter_text" }
 
 fn validate(edit tx: Tx, new: Details) {
   _ = days.of_search(new.free_from, new.free_to)
-  matching.validate(edit tx, new.filter)
+  matching.validate(edit tx, filters.parse(new.filter))
 }
 
 fn list_searches(
@@ -107,10 +106,9 @@ fn list_results(
 ) -> http.Response {
   wanted = pages.wanted(request, paging)
   search = show_search(me, edit tx, id)
-  need = days.need_today(edit tx, days.of_search(search.free_from, search.free_to))
-  free = taken.only_free(edit tx, access.wagons(), need)
-  page = matching.find(edit tx, free, filters.parse(search.filter), wanted)
-  http.json(200, page.json(filters.write_json))
+  filter = filters.parse(search.filter)
+  criteria = Criteria { filter, free_from: search.free_from, free_to: search.free_to }
+  http.json(200, matching.list(edit tx, criteria, wanted).json(filters.write_json))
 }
 
 fn list_mails(

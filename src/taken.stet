@@ -8,25 +8,22 @@ import server/http { MaybeStaff }
 import ./access { LockedFleet, Wagons }
 import ./days { Days, Need }
 
-// Read the result in the same transaction.
-pub fn only_free(edit tx: Tx, take wagons: sql.Rows<Wagons>, need: Need) -> sql.Rows<Wagons> {
+// If there are days, call `plan_for_many_hires` before you read these rows.
+pub fn only_free(take wagons: sql.Rows<Wagons>, need: Need) -> sql.Rows<Wagons> {
   match need {
     :no_days => wagons
     :all_passed => wagons.where("false")
-    :free_on(days) => {
-      plan_for_many_hires(edit tx)
-      wagons.where("""
-        not exists (
-          select 1 from {access.taken_days()} taken where taken.wagon_number = wagon.number
-            and taken.first_day <= {days.to} and taken.last_day >= {days.from})
-        """)
-    }
+    :free_on(days) => wagons.where("""
+      not exists (
+        select 1 from {access.taken_days()} taken where taken.wagon_number = wagon.number
+          and taken.first_day <= {days.to} and taken.last_day >= {days.from})
+      """)
   }
 }
 
 // Postgres compares every wagon with every hire if it expects few on those days, or has kept a plan
 // from when there were few at all. This has it use an index or a hash, until the commit.
-fn plan_for_many_hires(edit tx: Tx) {
+pub fn plan_for_many_hires(edit tx: Tx) {
   _ = tx.one<Text>("select set_config('enable_material', 'off', true)")
   _ = tx.one<Text>("select set_config('plan_cache_mode', 'force_custom_plan', true)")
 }

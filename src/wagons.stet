@@ -10,7 +10,7 @@ import server/verbs { Verbs }
 import ./access
 import ./days { Days }
 import ./fleet { Number, Wagon }
-import ./matching
+import ./matching { Criteria }
 import ./pages
 import ./taken
 
@@ -34,15 +34,13 @@ fn list_wagons(
 ) -> http.Response {
   wanted_page = pages.wanted(request, paging, other_names: ["filter", "free_from", "free_to"])
   filter = if wanted.filter is some(text) { filters.parse(text) } else { filters.everything() }
-  need = days.need_today(edit tx, days.of_search(wanted.free_from, wanted.free_to))
-  page =
-    matching.find(edit tx, taken.only_free(edit tx, access.wagons(), need), filter, wanted_page)
-  http.json(200, page.json(filters.write_json))
+  criteria = Criteria { filter, free_from: wanted.free_from, free_to: wanted.free_to }
+  http.json(200, matching.list(edit tx, criteria, wanted_page).json(filters.write_json))
 }
 
 fn show_wagon(_: SignedIn<Text>, edit tx: Tx, number: Number) -> http.Response {
   filter = filters.compare("number", :equal, :text(number))
-  page = matching.find(edit tx, access.wagons(), filter, db.PageRequest { limit: 1 })
+  page = matching.list(edit tx, Criteria { filter }, db.PageRequest { limit: 1 })
   var body = ""
   filters.write_json(error.found(page.items.first()), edit body)
   http.json(200, body)
