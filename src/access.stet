@@ -14,6 +14,20 @@ import server/row
 import server/tables
 import server/verbs
 import ./failures { Failure }
+import ./replies
+
+// ## Locks
+
+data LockedRow is Row { id: Int }
+
+// Keeps others from changing or removing the row until the commit. Returns whether `rows` has it.
+pub fn lock_row<T: sql.Named, W: sql.Ownership>(
+  edit tx: Tx,
+  rows: sql.Writable<T, W>,
+  id: Int,
+) -> Bool {
+  tx.find_for_update<LockedRow>(rows, id) is not none
+}
 
 // ## Callers
 
@@ -70,12 +84,10 @@ pub fn own_account(owner: Owner) -> sql.Writable<Shippers> { Shippers.writable(o
 
 // Changes to one shipper's hires take turns. Returns whether the caller can reach such a shipper.
 pub fn lock_shipper(caller: MaybeStaff<Text>, edit tx: Tx, id: Int) -> Bool {
-  found = match caller.staff {
-    some(staff) => tx.find_for_update<ShipperId>(shippers_for_staff(staff), id)
-    none => tx.find_for_update<ShipperId>(own_account(caller.caller.owner()), id)
+  match caller.staff {
+    some(staff) => lock_row(edit tx, shippers_for_staff(staff), id)
+    none => lock_row(edit tx, own_account(caller.caller.owner()), id)
   }
-
-  found is not none
 }
 
 // ## Searches
@@ -170,10 +182,7 @@ pub fn taken_days() -> sql.Rows<TakenDays> {
 // Whose a new hire is. Staff name a shipper or nobody, and a shipper hires for themselves.
 pub fn hirer(caller: MaybeStaff<Text>, named: Int?) -> Int? {
   if caller.staff is not none { return named }
-  if named is not none {
-    fail error.with_field(error.bad_request("is only for staff"), "shipper")
-  }
-
+  if named is not none { fail replies.bad_field("shipper", "is only for staff") }
   shipper_id(caller)
 }
 

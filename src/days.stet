@@ -1,10 +1,10 @@
 // The days of a hire or a search. They're in UTC, and both ends count.
-import error
 import json { Json }
 import sql { Row }
 import time { Date }
 import server/db { Tx }
 import server/row
+import ./replies { bad_field }
 
 pub data Days { from: Date, to: Date }
 pub Days is Json
@@ -40,12 +40,9 @@ pub fn of_search(free_from: Date?, free_to: Date?) -> Days? {
   claim if succeeds { result?.from == free_from and result?.to == free_to }
 
   if free_from is none and free_to is none { return none }
-  from = error.check_field("free_from", free_from, "is needed with `free_to`")
-  to = error.check_field("free_to", free_to, "is needed with `free_from`")
-  if to < from {
-    fail error.with_field(error.bad_request("can't be before `free_from`"), "free_to")
-  }
-
+  from = free_from else fail bad_field("free_from", "is needed with `free_to`")
+  to = free_to else fail bad_field("free_to", "is needed with `free_from`")
+  if to < from { fail bad_field("free_to", "can't be before `free_from`") }
   Days { from, to }
 }
 

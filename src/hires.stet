@@ -13,6 +13,7 @@ import ./access { Hires }
 import ./days { Days }
 import ./fleet { Number }
 import ./pages
+import ./replies { Added, bad_field }
 import ./taken
 
 pub fn add_routes(edit router: http.Router<Text>) {
@@ -29,7 +30,6 @@ type Numbers = List<Number>
   where 1 <= it.size <= 100 and Set.of(it).size == it.size, "must be 1 to 100 different numbers"
 
 data NewHire is Json { shipper: Int?, wagons: Numbers, from: Date, to: Date }
-data Added is Json, Row { id: Int }
 data Hire is Json { id: Int, shipper: Int?, wagons: List<Text>, from: Date, to: Date }
 
 Hire is Row {
@@ -80,15 +80,15 @@ fn add_hire(caller: MaybeStaff<Text>, edit tx: Tx, new: NewHire) -> Created<Adde
   }
 
   shipper = access.hirer(caller, new.shipper)
-  if shipper is some(id) {
-    check_input("shipper", access.lock_shipper(caller, edit tx, id), "must be a shipper's id")
+  if shipper is some(id) and not access.lock_shipper(caller, edit tx, id) {
+    fail bad_field("shipper", "must be a shipper's id")
   }
 
-  check_input("wagons", access.keep_wagons(edit tx, new.wagons), "must all exist")
+  if not access.keep_wagons(edit tx, new.wagons) { fail bad_field("wagons", "must all exist") }
   today = days.today(edit tx)
   wanted = Days { from: new.from, to: new.to }
-  check_input("from", today <= wanted.from, "can't be before today")
-  check_input("to", wanted.may_end(today), bad_last_day)
+  if wanted.from < today { fail bad_field("from", "can't be before today") }
+  if not wanted.may_end(today) { fail bad_last_day() }
 
   hires = access.hires(caller)
   if shipper is some(id)
@@ -122,7 +122,7 @@ fn change_hire(caller: MaybeStaff<Text>, edit tx: Tx, id: Int, new: NewEnd) {
   hire = lock_hire(caller, edit tx, id)
   today = days.today(edit tx)
   wanted = Days { from: hire.from, to: new.to }
-  check_input("to", wanted.may_end(today), bad_last_day)
+  if not wanted.may_end(today) { fail bad_last_day() }
   if hire.to < today { fail error.conflict(code: "hire_ended") }
 
   // Nobody else can have the wagons in between, since their insert would wait for this commit.
@@ -153,15 +153,13 @@ fn lock_hire(caller: MaybeStaff<Text>, edit tx: Tx, id: Int) -> Hire {
     _ = access.lock_shipper(caller, edit tx, shipper)
   }
 
-  _ = error.found(tx.find_for_update<Added>(access.hires(caller), id))
+  if not access.lock_row(edit tx, access.hires(caller), id) { fail error.not_found() }
   access.keep_wagons_of(caller, edit tx, id)
   show_hire(caller, edit tx, id)
 }
 
-const bad_last_day: Literal = "must be from today to 3,650 days ahead, and not before `from`"
-
-fn check_input(field: Str, is_valid: Bool, message: Literal) {
-  _ = error.check_field(field, if is_valid { some(true) } else { none }, message)
+fn bad_last_day() -> error.Error {
+  bad_field("to", "must be from today to 3,650 days ahead, and not before `from`")
 }
 
 // Lock the shipper first, to keep this true until the commit.

@@ -2,7 +2,7 @@ import tasks
 import server/scenarios { Reply, anonymous, day, host, move_clock, wait }
 import server/two_worlds
 import ./scenes {
-  HireBody, admin, bad_field, hire, hire_json, is_conflict, march, move_end, refused_wagons,
+  HireBody, admin, refused_field, hire, hire_json, is_conflict, march, move_end, refused_wagons,
   renumber, try_renumber, with_hire, with_server,
 }
 
@@ -88,12 +88,12 @@ test "a hire that makes no sense is refused, even if its wagons are taken too" {
 test "a bad hire's refusal names its first bad field" {
   scenes.with_shippers((ann, _) => {
     move_clock(day * 4)  // to the 5th
-    expect bad_field(hire(ann, ["W9"], 6, 6)) == "wagons"
-    expect bad_field(hire(ann, ["W1"], 4, 6)) == "from"
-    expect bad_field(hire(ann, ["W9"], 4, 6)) == "wagons"
-    expect bad_field(hire(ann, ["W1"], 7, 6)) == "to"
-    expect bad_field(ann.post("/hires", hire_json(["W1"], 6, 6, shipper: 1))) == "shipper"
-    expect bad_field(admin().post("/hires", hire_json(["W1"], 6, 6, shipper: 99))) == "shipper"
+    expect refused_field(hire(ann, ["W9"], 6, 6)) == "wagons"
+    expect refused_field(hire(ann, ["W1"], 4, 6)) == "from"
+    expect refused_field(hire(ann, ["W9"], 4, 6)) == "wagons"
+    expect refused_field(hire(ann, ["W1"], 7, 6)) == "to"
+    expect refused_field(ann.post("/hires", hire_json(["W1"], 6, 6, shipper: 1))) == "shipper"
+    expect refused_field(admin().post("/hires", hire_json(["W1"], 6, 6, shipper: 99))) == "shipper"
   })
 }
 

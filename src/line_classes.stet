@@ -1,11 +1,11 @@
 // Staff keep each line class's limits, and anyone who's signed in may read them.
-import error
 import server/db { Tx }
 import server/http { SignedIn, Staff }
 import server/verbs { Verbs }
 import ./access
 import ./fleet { ClassName }
 import ./payload { Limits }
+import ./replies { bad_field }
 
 pub fn add_routes(edit router: http.Router<Text>) {
   router.query("GET /line-classes", list_classes)
@@ -21,6 +21,6 @@ fn list_classes(_: SignedIn<Text>, edit tx: Tx) -> Map<Text, Limits> {
 }
 
 fn put_class(staff: Staff<Text>, edit tx: Tx, name: Str, limits: Limits) {
-  key = error.check_field("name", ClassName.of(name), "must be 1 to 16 small letters or digits")
+  key = ClassName.of(name) else fail bad_field("name", "must be 1 to 16 small letters or digits")
   fleet.save_class(edit tx, access.lock_fleet(staff, edit tx), key, limits)
 }

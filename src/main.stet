@@ -18,9 +18,9 @@ import ./line_classes
 import ./mailed
 import ./nightly { Post }
 import ./nights { Nights }
+import ./replies
 import ./searches
 import ./shippers
-import ./taken
 import ./turns
 import ./wagons
 
@@ -83,7 +83,7 @@ pub fn main() {
         port,
         http_config,
         request => access.sign_in(request, admin_token),
-        taken.json_errors,
+        replies.for_failure,
         router => add_routes(edit router, post),
         order: turns.TakeTurns {},
       )

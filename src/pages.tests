@@ -1,5 +1,5 @@
 import server/scenarios { Reply, served_routes }
-import ./scenes { bad_field, march, numbers, with_hire, with_shippers }
+import ./scenes { refused_field, march, numbers, with_hire, with_shippers }
 
 with scenarios
 
@@ -98,7 +98,7 @@ test "a page has 1 to 20 mails, or 1 to 100 of anything else" {
       client = if path == "/shippers" { scenes.admin() } else { ann }
       expect client.get("{path}?limit={largest}").status() == 200
       for limit in [0, largest + 1] {
-        expect bad_field(client.get("{path}?limit={limit}")) == "limit"
+        expect refused_field(client.get("{path}?limit={limit}")) == "limit"
       }
     }
   })

@@ -188,7 +188,7 @@ pub fn with_shippers(scene: fn(TestClient, TestClient)) {
 }
 
 // The field that a 400 names.
-pub fn bad_field(reply: Reply) -> Text {
+pub fn refused_field(reply: Reply) -> Text {
   expect reply.status() == 400
   reply.text_at("field")
 }

@@ -18,6 +18,7 @@ import ./matching { Criteria }
 import ./names { Name }
 import ./nights { Nights }
 import ./pages
+import ./replies { Added }
 
 pub fn add_routes(edit router: http.Router<Text>) {
   router.query("GET /searches", list_searches)
@@ -34,7 +35,6 @@ const max_searches_each = 200
 type FilterText = Text where not it.is_blank() and it.size <= 4_000, "must have 1 to 4,000 bytes"
 
 data Details is Json { name: Name, filter: FilterText, free_from: Date?, free_to: Date? }
-data Added is Json, Row { id: Int }
 
 data Search is Json {
   id: Int,

@@ -15,6 +15,7 @@ import ./failures { Failure }
 import ./hires
 import ./names { Name }
 import ./pages
+import ./replies { Added }
 
 pub fn add_routes(edit router: http.Router<Text>) {
   router.read("GET /shippers", list_shippers)
@@ -29,7 +30,6 @@ pub fn add_routes(edit router: http.Router<Text>) {
 type Email = Text where smtp.Address.parse(it) is not none, "must be an email address"
 
 data Details is Json { name: Name, email: Email }
-data Added is Json, Row { id: Int }
 data Account is Json, Row { id: Int, name: Text, email: Text, mail_failure: json.AsText<Failure>? }
 
 // Each has the latest failure among their searches. A tie always goes the same way.
@@ -63,7 +63,7 @@ fn change_shipper(staff: Staff<Text>, edit tx: Tx, id: Int, new: Details) {
 
 fn remove_shipper(staff: Staff<Text>, edit tx: Tx, id: Int) {
   shippers = access.shippers_for_staff(staff)
-  _ = error.found(tx.find_for_update<Added>(shippers, id))
+  if not access.lock_row(edit tx, shippers, id) { fail error.not_found() }
   today = days.today(edit tx)
   if hires.count_not_ended(edit tx, access.hires_for_staff(staff).read_only(), id, today) > 0 {
     fail error.conflict(code: "on_hire")

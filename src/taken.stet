@@ -1,12 +1,11 @@
 // Which wagons are taken, and when. Each wagon of a hire has a row with that hire's days, and the
 // database refuses two for one wagon that share a day (database.stet).
-import error
-import json { Json }
 import sql { Row }
 import server/db { Page, Tx }
 import server/http { MaybeStaff }
 import ./access { LockedFleet, Wagons }
 import ./days { Days, Need }
+import ./replies
 
 // If there are days, call `plan_for_many_hires` before you read these rows.
 pub fn only_free(take wagons: sql.Rows<Wagons>, need: Need) -> sql.Rows<Wagons> {
@@ -59,13 +58,7 @@ pub fn reserve(edit tx: Tx, caller: MaybeStaff<Text>, hire_id: Int, numbers: [Te
   _ = tx.insert_all(access.hired_wagons(caller), rows, "do nothing")
   reserved = wagons_of(edit tx, caller, hire_id)
   refused = in_order.filter(number => not reserved.has(number))
-  if not refused.is_empty() {
-    fail error.with_attachment(
-      error.conflict(code: "wagons_taken"),
-      "wagons",
-      json.encode(refused).into_bytes(),
-    )
-  }
+  if not refused.is_empty() { fail replies.wagons_taken(refused) }
 }
 
 pub fn release(edit tx: Tx, caller: MaybeStaff<Text>, hire_id: Int) {
@@ -80,14 +73,4 @@ pub fn renumber(edit tx: Tx, fleet: LockedFleet, number: Str, new_number: Str) {
     update {fleet.hired_wagons} set wagon_number = {new_number}
     where wagon_number = {number} and last_day >= {today}
     """)
-}
-
-data Refusal is Json { error: Text, code: Text, wagons: List<Text> }
-
-// The usual reply to a failure, with `wagons` added if it came from `reserve`.
-pub fn json_errors(request: http.Request, failure: error.Error) -> http.Response {
-  [("wagons", encoded)] = failure.attachments() else return http.json_errors(request, failure)
-  wagons = json.decode<List<Text>>(encoded) catch _ { panic("`reserve` wrote this") }
-  refusal = Refusal { error: failure.public_message(), code: failure.client_code(), wagons }
-  http.json(failure.status, json.encode(refusal))
 }

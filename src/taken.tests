@@ -1,7 +1,7 @@
 // Searches with days.
 import server/scenarios { Reply, TestClient, checkpoint, day, move_clock, wait }
 import ./scenes {
-  WagonBody, admin, bad_field, hire, march, numbers, put_wagon, search_with_days, with_hire,
+  WagonBody, admin, refused_field, hire, march, numbers, put_wagon, search_with_days, with_hire,
 }
 
 with scenarios
@@ -60,9 +60,9 @@ test "a list's days come as a pair, in order" {
 
 test "a refusal of a list's days names the one that's missing or out of order" {
   scenes.with_shippers((ann, _) => {
-    expect bad_field(ann.get("/wagons?free_from={march(20)}")) == "free_to"
-    expect bad_field(ann.get("/wagons?free_to={march(20)}")) == "free_from"
-    expect bad_field(ann.get("/wagons?free_from={march(22)}&free_to={march(21)}")) == "free_to"
+    expect refused_field(ann.get("/wagons?free_from={march(20)}")) == "free_to"
+    expect refused_field(ann.get("/wagons?free_to={march(20)}")) == "free_from"
+    expect refused_field(ann.get("/wagons?free_from={march(22)}&free_to={march(21)}")) == "free_to"
   })
 }
 

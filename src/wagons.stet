@@ -12,6 +12,7 @@ import ./days { Days }
 import ./fleet { Number, Wagon }
 import ./matching { Criteria }
 import ./pages
+import ./replies { bad_field }
 import ./taken
 
 pub fn add_routes(edit router: http.Router<Text>) {
@@ -59,7 +60,7 @@ fn list_taken_days(
 }
 
 fn check_number(number: Str) -> Number {
-  error.check_field("number", Number.of(number), "must be 1 to 32 capitals or digits")
+  Number.of(number) else fail bad_field("number", "must be 1 to 32 capitals or digits")
 }
 
 fn intent_of(request: http.Request) -> fleet.Intent {
