@@ -1,4 +1,25 @@
 // The tables. Every statement in the program is checked against them.
+//
+// ## A wagon's id and its number, once all the steps have run
+// Callers know a wagon by `wagon.number`, which staff may change. It keeps its `wagon.id` under any
+// number, and the constraints mailed_once and hired_once go by that id.
+//
+// - Every number stands for an id, whether or not a wagon has it, and `wagon_id_of(number)` gives
+//   that id. It's the number itself, unless `reassigned_number` has another.
+// - `freed_number` has each number that its last wagon left by renumbering. It plays no part in
+//   ids. It's only read to refuse a plain `PUT`, and only if no wagon has the number now.
+//
+// Triggers keep all three, whichever program writes:
+// - A wagon that's added gets the id that its number stands for.
+// - When a wagon is renumbered, its new number comes to stand for its id. The old number gets a
+//   fresh id, so a wagon that's added there is a new one, and it goes in freed_number.
+// - When a wagon is removed, its number still stands for its id, so a wagon that's added there is
+//   the same one. The number leaves freed_number.
+//
+// `mailed_wagon` and `hired_wagon` have both a wagon's id and a number. A mail's number never
+// changes. A hire's is changed by `taken.renumber` until the hire has ended, and a trigger looks
+// up the id from that number.
+
 import server/db
 import server/db_rules
 import server/idempotency_sql
