@@ -2,10 +2,10 @@
 import sql
 import tasks
 import server/db
-import server/scenarios { day, move_clock, set_peer, wait }
+import server/scenarios { day, set_peer, wait }
 import server/test_db
 import ./payload
-import ./scenes { WagonBody, execute, find, put_class, put_wagon, with_server }
+import ./scenes { WagonBody, execute, find, pass, put_class, put_wagon, with_server }
 
 with scenarios
 
@@ -206,8 +206,7 @@ test "the database keeps the record of a sent mail until its search is removed" 
     ann = scenes.add_shipper("ann")
     put_wagon("W1")
     id = scenes.save_search(ann, "covered")
-    move_clock(day)
-    wait(5s)
+    pass(day)
     expect_refusal("delete from mail", code: broken_rule)
     expect_refusal("update mail set status = 'draft'", code: broken_rule)
     expect_refusal("update mail set status = 'unconfirmed'", code: broken_rule)
@@ -224,8 +223,7 @@ test "the database won't make an unconfirmed mail a draft, which the next run wo
     put_wagon("W1")
     _ = scenes.save_search(scenes.add_shipper("ann"), "covered")
     set_peer("smtp", :drop)
-    move_clock(day)
-    wait(5s)
+    pass(day)
     expect_refusal("update mail set status = 'draft'", code: broken_rule)
   })
 }

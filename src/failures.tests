@@ -6,7 +6,8 @@ import server/scenarios {
 import server/two_worlds
 import ./fake_relay { FakeRelay, Relay, Rule, Stage }
 import ./scenes {
-  add_shipper, admin, put_class, put_wagon, save_search, search_json, shipper_json, with_fake_relay,
+  add_shipper, admin, pass, put_class, put_wagon, save_search, search_json, shipper_json,
+  with_fake_relay,
 }
 
 with scenarios, Relay = FakeRelay()
@@ -20,11 +21,6 @@ fn with_ann(scene: fn(TestClient)) {
     _ = save_search(ann, "payload_c4 >= 58000")
     scene(ann)
   })
-}
-
-fn pass(time: Duration) {
-  move_clock(time)
-  wait(5s)
 }
 
 // Each mail that has arrived, as its address and its wagons.

@@ -2,6 +2,7 @@
 import net { Conn }
 import tasks
 import tls { Tls }
+import ./inbox
 
 const relay_port: net.Port = 2525
 pub const address: Str = "127.0.0.1:2525"
@@ -93,7 +94,6 @@ fn take_mail(conn: Conn, edit unread: List<u8>, to: Str) {
   if misbehaves(conn, :body, to) { fail HungUp {} }
   lines = read_until(conn, edit unread, "\r\n.\r\n").lines().map(line => copy line)
   if misbehaves(conn, :last_line, to) { return }
-  wagons = lines.filter(line => line.contains(": ")).map(line => copy line.cut(':').0)
-  Relay.deliver(Delivery { to, wagons })
+  Relay.deliver(Delivery { to, wagons: inbox.wagons_in(lines) })
   conn.add("250 ok\r\n")
 }

@@ -3,9 +3,7 @@
 import filters
 import json
 import time { Date }
-import server/scenarios {
-  PeerResponse, TestClient, checkpoint, day, kill, move_clock, set_peer, start, wait,
-}
+import server/scenarios { PeerResponse, TestClient, day, kill, set_peer, start }
 import ./failures { Failure }
 import ./scenes { WagonBody, try_put }
 
@@ -597,19 +595,10 @@ fn Service.pass_night(edit self, relay: Relay) {
   }
 
   set_peer("smtp", response, optional: true)
-  since = checkpoint()
-  move_clock(day)
-  wait(5s)
+  night = scenes.next_night()
   if relay == :refuses { return }
-  var mailed = List<(Text, Text, List<Text>)>()
-  for address in @addresses {
-    for call in since.outgoing_calls("MAIL {address}") {
-      mailed.push((address, call.header("subject"), call.body.lines().map(line => copy line)))
-    }
-  }
-
+  mailed = night.mails.map(mail => (copy mail.to, copy mail.subject, copy mail.lines))
   expect mailed.sorted() == expected.sorted()
-  expect since.outgoing_calls("MAIL").size == expected.size
 }
 
 fn Service.check_searches(self) {

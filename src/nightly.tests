@@ -5,8 +5,9 @@ import server/scenarios {
   set_peer, start, wait,
 }
 import server/test_db
+import ./inbox { mail_since }
 import ./scenes {
-  WagonBody, add_shipper, admin, mails_to, next_mails, put_class, put_wagon, renumber, save_search,
+  WagonBody, add_shipper, admin, next_night, pass, put_class, put_wagon, renumber, save_search,
   search_json, with_server,
 }
 
@@ -21,17 +22,20 @@ test "the mail comes at 02:00, to the search's shipper alone" {
     _ = save_search(ann, "payload_c4 >= 58000 and covered = true and depot = 'Leeds'")
 
     since = checkpoint()
-    move_clock(16h + 59m)
-    wait(5s)
-    expect since.outgoing_calls("MAIL").is_empty()
+    pass(16h + 59m)
+    expect mail_since(since).is_empty()
 
-    move_clock(1m)
-    wait(5s)
-    expect mails_to("ann", since) == [["W1"]]
-    expect since.outgoing_calls("MAIL").size == 1
-    call = since.outgoing_calls("MAIL")[0]
-    expect call.header("subject") == "1 new wagon for Grain"
-    expect call.body.lines().has("W1: Leeds, covered, 58000 kg on c4")
+    pass(1m)
+    first = mail_since(since)
+    expect first.lines_for("ann")[2..] == ["W1: Leeds, covered, 58000 kg on c4"]
+    expect first.mails[0].subject == "1 new wagon for Grain"
+
+    put_wagon("W3")
+    pass(23h + 59m)
+    expect mail_since(since) == first
+
+    pass(1m)
+    expect mail_since(since).wagons_for("ann") == [["W1"], ["W3"]]
   })
 }
 
@@ -41,12 +45,12 @@ test "each night's mail has only the wagons that haven't been mailed" {
     put_wagon("W1")
     put_wagon("W2", WagonBody { tare_kg: 23_000 })
     _ = save_search(add_shipper("ann"), "payload_c4 >= 58000")
-    expect next_mails() == [["W1"]]
-    expect next_mails().is_empty()
+    expect next_night().wagons_for("ann") == [["W1"]]
+    expect next_night().is_empty()
 
     put_wagon("W0")
     put_class("c4", kg_per_axle: 20_250)
-    expect next_mails() == [["W0", "W2"]]
+    expect next_night().wagons_for("ann") == [["W0", "W2"]]
   })
 }
 
@@ -56,34 +60,34 @@ test "a wagon that leaves and comes back isn't mailed again, except for another 
     put_wagon("W1")
     put_wagon("W2")
     id = save_search(ann, "depot = 'Leeds'")
-    expect next_mails() == [["W1", "W2"]]
+    expect next_night().wagons_for("ann") == [["W1", "W2"]]
 
     put_wagon("W1", WagonBody { depot: "York" })
     expect admin().delete("/wagons/W2").status() == 204
-    expect next_mails().is_empty()
+    expect next_night().is_empty()
 
     for number in ["W1", "W2", "W3"] { put_wagon(number) }
     expect ann.put("/searches/{id}", search_json("covered")).status() == 204
-    expect next_mails() == [["W3"]]
+    expect next_night().wagons_for("ann") == [["W3"]]
 
     _ = save_search(ann, "covered")
-    expect next_mails() == [["W1", "W2", "W3"]]
+    expect next_night().wagons_for("ann") == [["W1", "W2", "W3"]]
   })
 }
 
 test "a renumbered wagon isn't mailed again, and a new one with its old number is" {
   with_server(() => {
     ann = set_up_ann()
-    expect next_mails() == [["W1", "W2"]]
+    expect next_night().wagons_for("ann") == [["W1", "W2"]]
 
     renumber("W1", "W7")
     renumber("W2", "W1")
-    expect next_mails().is_empty()
+    expect next_night().is_empty()
 
     expect admin().delete("/wagons/W7").status() == 204
     scenes.add_wagon("W2")
     put_wagon("W7")
-    expect next_mails() == [["W2"]]
+    expect next_night().wagons_for("ann") == [["W2"]]
     expect ann.get("/searches/1/mails").json_at("items.1.wagons") == `["W1","W2"]`
   })
 }
@@ -91,12 +95,12 @@ test "a renumbered wagon isn't mailed again, and a new one with its old number i
 test "a wagon that hasn't been mailed still is, under the number of a removed one that was" {
   with_server(() => {
     _ = set_up_ann()
-    expect next_mails() == [["W1", "W2"]]
+    expect next_night().wagons_for("ann") == [["W1", "W2"]]
 
     put_wagon("W3")
     expect admin().delete("/wagons/W1").status() == 204
     renumber("W3", "W1")
-    expect next_mails() == [["W1"]]
+    expect next_night().wagons_for("ann") == [["W1"]]
   })
 }
 
@@ -104,7 +108,7 @@ test "removing a mistyped wagon and adding it under the right number leaves the 
   with_server(() => {
     _ = save_search(add_shipper("ann"), "covered")
     put_wagon("G1")
-    expect next_mails() == [["G1"]]
+    expect next_night().wagons_for("ann") == [["G1"]]
     expect admin().delete("/wagons/G1").status() == 204
 
     for (mistyped, number, depot) in [("G1", "G7", "York"), ("G11", "G1", "Leeds")] {
@@ -113,7 +117,7 @@ test "removing a mistyped wagon and adding it under the right number leaves the 
       put_wagon(number, WagonBody { depot })
     }
 
-    expect next_mails() == [["G7"]]
+    expect next_night().wagons_for("ann") == [["G7"]]
   })
 }
 
@@ -128,18 +132,18 @@ test "a wagon that was mailed before wagons had ids isn't mailed again, even if 
 
   scenes.with_upgraded_server(scenes.migrations_before_ids, rows, () => {
     for number in ["W2", "W3"] { put_wagon(number) }
-    expect next_mails() == [["W3"]]
+    expect next_night().wagons_for("ann") == [["W3"]]
   })
 }
 
 test "a wagon isn't mailed again if another program changes its number" {
   with_server(() => {
     _ = set_up_ann()
-    expect next_mails() == [["W1", "W2"]]
+    expect next_night().wagons_for("ann") == [["W1", "W2"]]
 
     scenes.execute("update wagon set number = 'W7' where number = 'W1'")
     scenes.add_wagon("W1")
-    expect next_mails() == [["W1"]]
+    expect next_night().wagons_for("ann") == [["W1"]]
   })
 }
 
@@ -148,15 +152,15 @@ test "mail stops when a search or its shipper is removed" {
     ann = add_shipper("ann")
     ids = [save_search(ann, "covered"), save_search(ann, "true")]
     put_wagon("W1")
-    expect next_mails() == [["W1"], ["W1"]]
+    expect next_night().wagons_for("ann") == [["W1"], ["W1"]]
 
     put_wagon("W2")
     expect ann.delete("/searches/{ids[0]}").status() == 204
-    expect next_mails() == [["W2"]]
+    expect next_night().wagons_for("ann") == [["W2"]]
 
     put_wagon("W3")
     expect admin().delete("/shippers/1").status() == 204
-    expect next_mails().is_empty()
+    expect next_night().is_empty()
   })
 }
 
@@ -164,7 +168,7 @@ test "wagons that don't fit in one mail follow in another that night" {
   with_server(() => {
     scenes.insert_wagons(1_001)
     _ = save_search(add_shipper("ann"), "covered")
-    mails = next_mails()
+    mails = next_night().wagons_for("ann")
     expect mails.map(numbers => numbers.size) == [1_000, 1]
     expect Set.of(mails[0] + mails[1]).size == 1_001
   })
@@ -176,7 +180,7 @@ test "a search lists its mails, newest first" {
     id = save_search(ann, "covered")
     for numbers in [["W2", "W1"], ["W3", "W1"]] {
       for number in numbers { put_wagon(number) }
-      _ = next_mails()
+      pass(day)
     }
 
     newest = ann.get("/searches/{id}/mails?limit=1")
@@ -205,12 +209,12 @@ test "a mail waits for a relay that's down" {
   with_server(() => {
     ann = set_up_ann()
     set_peer("smtp", :down)
-    expect next_mails().is_empty() and statuses(ann).is_empty()
+    expect next_night().is_empty() and statuses(ann).is_empty()
 
     since = checkpoint()
     set_peer("smtp", :ok)
     expect becomes_true(15m, () => statuses(ann) == ["sent"])
-    expect mails_to("ann", since) == [["W1", "W2"]]
+    expect mail_since(since).wagons_for("ann") == [["W1", "W2"]]
   })
 }
 
@@ -219,14 +223,13 @@ test "a mail that the relay defers, or refuses without blaming it, is sent that 
   with_server(() => {
     ann = set_up_ann()
     set_peer("smtp", :status(status))
-    _ = next_mails()
+    pass(day)
     expect statuses(ann).is_empty()
 
     since = checkpoint()
     set_peer("smtp", :ok)
-    move_clock(15m)
-    wait(5s)
-    expect mails_to("ann", since) == [["W1", "W2"]]
+    pass(15m)
+    expect mail_since(since).wagons_for("ann") == [["W1", "W2"]]
   })
 }
 
@@ -234,12 +237,11 @@ test "the wagons of a mail that the relay refuses are sent the next night" {
   with_server(() => {
     ann = set_up_ann()
     set_peer("smtp", :status(550))
-    _ = next_mails()
+    pass(day)
     set_peer("smtp", :ok)
-    move_clock(1h)
-    wait(5s)
+    pass(1h)
     expect statuses(ann).is_empty()
-    expect next_mails() == [["W1", "W2"]]
+    expect next_night().wagons_for("ann") == [["W1", "W2"]]
   })
 }
 
@@ -247,20 +249,13 @@ test "a mail that the relay takes and doesn't confirm isn't sent again" {
   with_server(() => {
     ann = set_up_ann()
     set_peer("smtp", :drop)
-    expect next_mails() == [["W1", "W2"]]
+    expect next_night().wagons_for("ann") == [["W1", "W2"]]
     expect statuses(ann) == ["unconfirmed"]
 
     set_peer("smtp", :ok)
     put_wagon("W3")
-    expect next_mails() == [["W3"]]
+    expect next_night().wagons_for("ann") == [["W3"]]
   })
-}
-
-// Lets a day pass, and returns the lines of Ann's one mail, after its heading.
-fn next_lines() -> List<Text> {
-  since = checkpoint()
-  expect next_mails().size == 1
-  since.outgoing_calls("MAIL")[0].body.lines()[2..].map(line => copy line)
 }
 
 fn doubt(search_id: Int) -> Text {
@@ -275,18 +270,19 @@ test "the mail after an unconfirmed one mentions it, and the one after that does
     put_wagon("W1")
     _ = save_search(ann, "payload_c4 >= 58000")
     set_peer("smtp", :drop)
-    expect next_lines() == ["W1: Leeds, covered, 58000 kg on c4"]
+    expect next_night().lines_for("ann")[2..] == ["W1: Leeds, covered, 58000 kg on c4"]
     expect statuses(ann) == ["unconfirmed"] and not ann.get("/searches/1").contains("mail_failure")
 
     set_peer("smtp", :ok)
-    expect next_mails().is_empty()
+    expect next_night().is_empty()
 
     put_wagon("W2")
-    expect next_lines() == ["W2: Leeds, covered, 58000 kg on c4", "", doubt(1)]
+    expect next_night().lines_for("ann")[2..]
+      == ["W2: Leeds, covered, 58000 kg on c4", "", doubt(1)]
     expect statuses(ann) == ["sent", "unconfirmed"]
 
     put_wagon("W3")
-    expect next_lines() == ["W3: Leeds, covered, 58000 kg on c4"]
+    expect next_night().lines_for("ann")[2..] == ["W3: Leeds, covered, 58000 kg on c4"]
   })
 }
 
@@ -296,17 +292,17 @@ test "an unconfirmed mail is mentioned by its own search alone, even after a ref
     for filter in ["not covered", "covered"] { _ = save_search(ann, filter) }
     put_wagon("W1")
     set_peer("smtp", :drop)
-    _ = next_mails()
+    pass(day)
 
     set_peer("smtp", :ok)
     put_wagon("W2", WagonBody { covered: false })
-    expect next_lines() == ["W2: Leeds, open"]
+    expect next_night().lines_for("ann")[2..] == ["W2: Leeds, open"]
 
     put_wagon("W3")
     set_peer("smtp", :status(550))
-    _ = next_mails()
+    pass(day)
     set_peer("smtp", :ok)
-    expect next_lines() == ["W3: Leeds, covered", "", doubt(2)]
+    expect next_night().lines_for("ann")[2..] == ["W3: Leeds, covered", "", doubt(2)]
   })
 }
 
@@ -317,17 +313,15 @@ test "the wagons that didn't fit in an unconfirmed mail follow after a quarter o
     _ = save_search(ann, "covered")
     since = checkpoint()
     set_peer("smtp", :drop)
-    expect next_mails().map(numbers => numbers.size) == [1_000]
+    expect next_night().wagons_for("ann").map(numbers => numbers.size) == [1_000]
 
     set_peer("smtp", :ok)
-    move_clock(14m)
-    wait(5s)
+    pass(14m)
     expect statuses(ann) == ["unconfirmed"]
 
-    move_clock(1m)
-    wait(5s)
+    pass(1m)
     expect statuses(ann) == ["sent", "unconfirmed"]
-    mailed = mails_to("ann", since).flat_map(numbers => copy numbers)
+    mailed = mail_since(since).wagons_for("ann").flat_map(numbers => copy numbers)
     expect mailed == List.filled_by(1_001, at => "W{at + 1}").sorted()
   })
 }
@@ -338,13 +332,12 @@ test "a full mail that the relay refuses holds the rest back until the next nigh
     ann = add_shipper("ann")
     _ = save_search(ann, "covered")
     set_peer("smtp", :status(550))
-    _ = next_mails()
+    pass(day)
 
     set_peer("smtp", :ok)
-    move_clock(1h)
-    wait(5s)
+    pass(1h)
     expect statuses(ann).is_empty()
-    expect next_mails().map(numbers => numbers.size) == [1_000, 1]
+    expect next_night().wagons_for("ann").map(numbers => numbers.size) == [1_000, 1]
   })
 }
 
@@ -369,7 +362,7 @@ test "a mail goes if nothing changes after it's drafted" {
     since = checkpoint()
     freeze_at_draft(2s)
     wait(5s)
-    expect mails_to("ann", since) == [["W1", "W2"]] and statuses(ann) == ["sent"]
+    expect mail_since(since).wagons_for("ann") == [["W1", "W2"]] and statuses(ann) == ["sent"]
   })
 }
 
@@ -381,7 +374,7 @@ test "a mail is stopped if its search or its shipper is removed after it's draft
     freeze_at_draft(2s)
     scenes.execute(if is_shipper { "delete from shipper" } else { "delete from search" })
     wait(5s)
-    expect next_mails().is_empty() and since.outgoing_calls("MAIL").is_empty()
+    expect next_night().is_empty() and mail_since(since).is_empty()
   })
 }
 
@@ -394,8 +387,9 @@ test "a mail that's drafted keeps its address and its wagons, and the next has t
     scenes.execute("update search set filter_text = 'not covered'")
     wait(5s)
     put_wagon("W3", WagonBody { covered: false })
-    _ = next_mails()
-    expect mails_to("ann", since) == [["W1", "W2"]] and mails_to("new", since) == [["W3"]]
+    pass(day)
+    expect mail_since(since).wagons_for("ann") == [["W1", "W2"]]
+      and mail_since(since).wagons_for("new") == [["W3"]]
   })
 }
 
@@ -415,11 +409,11 @@ test "a wagon that's renumbered between being found and being recorded is mailed
     )
 
     wait(5s)
-    expect mails_to("ann", since) == [["W1", "W2"]]
-    expect next_mails().is_empty()
+    expect mail_since(since).wagons_for("ann") == [["W1", "W2"]]
+    expect next_night().is_empty()
 
     put_wagon("W1")
-    expect next_mails() == [["W1"]]
+    expect next_night().wagons_for("ann") == [["W1"]]
   })
 }
 
@@ -430,9 +424,9 @@ test "a mail is stopped if its draft is forgotten, and its wagons go in a later 
     freeze_at_draft(2s)
     scenes.execute("delete from mail")
     wait(5s)
-    expect mails_to("ann", since).is_empty()
+    expect mail_since(since).is_empty()
 
-    expect next_mails() == [["W1", "W2"]] and statuses(ann) == ["sent"]
+    expect next_night().wagons_for("ann") == [["W1", "W2"]] and statuses(ann) == ["sent"]
   })
 }
 
@@ -442,10 +436,10 @@ test "a server that wakes with a draft doesn't repeat the mail of one that took 
     since = checkpoint()
     freeze_at_draft(40s)
     scenes.start_spare_server()
-    expect becomes_true(35s, () => mails_to("ann", since) == [["W1", "W2"]])
+    expect becomes_true(35s, () => mail_since(since).wagons_for("ann") == [["W1", "W2"]])
 
     wait(45s)
-    expect mails_to("ann", since) == [["W1", "W2"]] and statuses(ann) == ["sent"]
+    expect mail_since(since).wagons_for("ann") == [["W1", "W2"]] and statuses(ann) == ["sent"]
   })
 }
 
@@ -458,7 +452,7 @@ test "a draft that a crash left behind is sent after all" {
     start([])
     expect statuses(ann).is_empty()
     expect becomes_true(1m, () => statuses(ann) == ["sent"])
-    expect mails_to("ann", since) == [["W1", "W2"]]
+    expect mail_since(since).wagons_for("ann") == [["W1", "W2"]]
   })
 }
 
@@ -470,7 +464,7 @@ test "a night that the server missed is made up for" {
     wait(day * 3)
     start([])
     wait(5s)
-    expect mails_to("ann", since) == [["W1", "W2"]]
+    expect mail_since(since).wagons_for("ann") == [["W1", "W2"]]
   })
 }
 
@@ -485,7 +479,7 @@ test "a run that's still going when the next night comes doesn't skip that night
     wait(3s)
     put_wagon("W3")
     wait(30s)
-    expect mails_to("ann", since) == [["W1", "W2"], ["W3"]]
+    expect mail_since(since).wagons_for("ann") == [["W1", "W2"], ["W3"]]
   })
 }
 
@@ -501,10 +495,13 @@ test "whatever fails, no wagon is mailed twice, and none is lost without a trace
 
     put_wagon("W3")
     move_clock(day)
-    expect becomes_true(20m, () => mails_to("ann", since).any(numbers => numbers.has("W3")))
+    expect becomes_true(
+      20m,
+      () => mail_since(since).wagons_for("ann").any(numbers => numbers.has("W3")),
+    )
 
     // A wagon may only be missing if its mail is listed as unconfirmed.
-    mailed = mails_to("ann", since).flat_map(numbers => copy numbers)
+    mailed = mail_since(since).wagons_for("ann").flat_map(numbers => copy numbers)
     if mailed != ["W1", "W2", "W3"] {
       expect mailed == ["W3"]
       history = ann.get("/searches/1/mails")
@@ -517,7 +514,7 @@ test "whatever fails, no wagon is mailed twice, and none is lost without a trace
 test "the database refuses to record a wagon twice for one search" {
   with_server(() => {
     _ = set_up_ann()
-    _ = next_mails()
+    pass(day)
     with db.Pool = db.new_pool(), db.Db = test_db.of_scene() {
       again: sql.Statement = sql.unchecked("insert into mailed_wagon select * from mailed_wagon")
       expect db.execute(again) fails error.Error { status: 409, .. }
@@ -532,9 +529,8 @@ test "the operator chooses the time, and gives the relay a login" {
     start(["MAIL_AT=09:30", "SMTP_LOGIN=wagons:secret@{relay.cut(':').0}"])
     _ = set_up_ann()
     since = checkpoint()
-    move_clock(30m)
-    wait(5s)
-    expect mails_to("ann", since) == [["W1", "W2"]]
+    pass(30m)
+    expect mail_since(since).wagons_for("ann") == [["W1", "W2"]]
   })
 }
 
@@ -559,6 +555,6 @@ test "a search that's odd but valid is mailed" {
     put_class("c4")
     put_wagon("W1")
     for filter in filters { _ = save_search(ann, filter) }
-    expect next_mails() == filters.map(_ => List.filled(1, copy "W1"))
+    expect next_night().wagons_for("ann") == filters.map(_ => List.filled(1, copy "W1"))
   })
 }

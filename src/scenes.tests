@@ -4,12 +4,12 @@ import json
 import sql
 import server/db { Schema }
 import server/scenarios {
-  Checkpoint, Reply, TestClient, as_user, checkpoint, day, host, mail_relay_address, move_clock,
-  wait,
+  Reply, TestClient, as_user, checkpoint, day, host, mail_relay_address, move_clock, wait,
 }
 import server/test_db
 import ./database
 import ./fake_relay
+import ./inbox { Inbox, mail_since }
 import ./main
 
 const admin_token: Str = "the-admin-token-for-tests"
@@ -162,19 +162,17 @@ pub fn save_search(shipper: TestClient, filter: Str, name: Str = "Grain") -> Int
   shipper.post("/searches", search_json(filter, name)).int_at("id")
 }
 
-// The wagons in each mail that a shipper has had.
-pub fn mails_to(name: Str, since: Checkpoint) -> List<List<Text>> {
-  since.outgoing_calls("MAIL {name}@example.com").map(call => {
-    call.body.lines().filter(line => line.contains(": ")).map(line => copy line.cut(':').0)
-  })
+// Moves the clock on, and gives the server time to run the searches that are then due.
+pub fn pass(time: Duration) {
+  move_clock(time)
+  wait(5s)
 }
 
-// Lets a day pass, and returns what Ann was mailed.
-pub fn next_mails() -> List<List<Text>> {
+// Lets a day pass, and returns that night's mail.
+pub fn next_night() -> Inbox {
   since = checkpoint()
-  move_clock(day)
-  wait(5s)
-  mails_to("ann", since)
+  pass(day)
+  mail_since(since)
 }
 
 // There's the class c4 and the wagon W1. The scene is given Ann and Bo.

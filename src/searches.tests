@@ -1,9 +1,9 @@
 import tasks
 import server/access_test { Customer }
-import server/scenarios { anonymous, day, move_clock, wait }
+import server/scenarios { anonymous, day, wait }
 import server/two_worlds
 import ./scenes {
-  WagonBody, admin, add_shipper, numbers, put_class, put_wagon, save_search, search_json,
+  WagonBody, admin, add_shipper, numbers, pass, put_class, put_wagon, save_search, search_json,
   with_server,
 }
 
@@ -131,8 +131,7 @@ fn set_up_shipper(name: Str) -> Customer {
   }
 
   _ = shipper.get("/hires?after={shipper.get("/hires?limit=1").text_at("next")}")
-  move_clock(day)  // so that each search has a mail
-  wait(2s)
+  pass(day)  // so that each search has a mail
   _ = shipper.get("/searches?after={shipper.get("/searches?limit=1").text_at("next")}")
   Customer { people: [shipper], staff: [admin()], staff_only: ["/shippers/*"] }
 }
@@ -159,8 +158,7 @@ test "neither Bo nor staff can tell what Ann searches for, or what she's mailed"
 
     // The same name and filter as hers may be, so that a clash would show.
     _ = bo.post("/searches", search_json("covered", "Grain"))
-    move_clock(day)
-    wait(5s)
+    pass(day)
   })
 }
 

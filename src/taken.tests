@@ -1,7 +1,8 @@
 // Searches with days.
-import server/scenarios { Reply, TestClient, checkpoint, day, move_clock, wait }
+import server/scenarios { Reply, TestClient, day, move_clock }
 import ./scenes {
-  WagonBody, admin, refused_field, hire, march, numbers, put_wagon, search_with_days, with_hire,
+  WagonBody, admin, refused_field, hire, march, next_night, numbers, put_wagon, search_with_days,
+  with_hire,
 }
 
 with scenarios
@@ -80,17 +81,6 @@ test "free wagons come a page at a time, even if midnight comes between pages" {
 
 fn results(shipper: TestClient) -> List<Text> { numbers(shipper.get("/searches/1/wagons")) }
 
-// Goes on to noon tomorrow, and returns the lines of that night's mail.
-fn next_mail() -> List<Text> {
-  since = checkpoint()
-  move_clock(14h)
-  wait(5s)
-  move_clock(10h - 5s)
-  calls = since.outgoing_calls("MAIL")
-  expect calls.size == since.outgoing_calls("MAIL bo@example.com").size <= 1
-  calls.flat_map(call => call.body.lines().map(line => copy line))
-}
-
 fn mail_of(wagons: [Text], from: Int, to: Int) -> List<Text> {
   heading: List<Text> = [
     "These wagons newly match your search \"Grain\", and are free from {march(from)} to {march(to)}.",
@@ -124,7 +114,7 @@ test "a saved search shows its days as given, and an edit that leaves them out r
     expect bo.put("/searches/1", scenes.search_json("covered")).status() == 204
     expect bo.get("/searches/1").body == `{"id":1,"name":"Grain","filter":"covered"}`
     expect results(bo) == ["W1", "W2", "W3"]
-    expect next_mail()[0] == `These wagons newly match your search "Grain".`
+    expect next_night().lines_for("bo")[0] == `These wagons newly match your search "Grain".`
   })
 }
 
@@ -133,39 +123,38 @@ test "a search may have the earliest and the latest days that can be written" {
     body = `{"name":"Grain","filter":"covered","free_from":"0000-01-01","free_to":"9999-12-31"}`
     expect bo.post("/searches", body).status() == 201
     expect bo.get("/searches/1").text_at("free_from") == "0000-01-01" and results(bo) == ["W3"]
-    expect next_mail()[0].ends_with("free from 2027-03-06 to 9999-12-31.")
+    expect next_night().lines_for("bo")[0].ends_with("free from 2027-03-06 to 9999-12-31.")
   })
 }
 
 test "a taken wagon is mailed once it comes free, and never again" {
   with_hire((ann, bo) => {
     expect bo.post("/searches", search_with_days(the_filter, 10, 20)).status() == 201
-    expect next_mail() == mail_of(["W3"], 10, 20)
+    expect next_night().lines_for("bo") == mail_of(["W3"], 10, 20)
 
     expect ann.delete("/hires/1").status() == 204
-    expect next_mail() == mail_of(["W1", "W2"], 10, 20)
+    expect next_night().lines_for("bo") == mail_of(["W1", "W2"], 10, 20)
 
     id = hire(ann, ["W1"], 10, 20).int_at("id")
-    expect next_mail().is_empty() and results(bo) == ["W2", "W3"]
+    expect next_night().is_empty() and results(bo) == ["W2", "W3"]
 
     expect ann.delete("/hires/{id}").status() == 204
     expect bo.put("/searches/1", search_with_days(the_filter, 21, 25)).status() == 204
-    expect next_mail().is_empty() and results(bo) == ["W1", "W2", "W3"]
+    expect next_night().is_empty() and results(bo) == ["W1", "W2", "W3"]
   })
 }
 
 test "a taken wagon that's renumbered and edited is mailed as it is when it comes free" {
   scenes.with_shippers((ann, bo) => {
-    move_clock(3h)  // to noon
     expect hire(ann, ["W1"], 2, 6).status() == 201
     expect bo.post("/searches", search_with_days("unusable_c4", 2, 6)).status() == 201
     scenes.renumber("W1", "W7")
     expect scenes.try_put(scenes.editor(), "W7", WagonBody { tare_kg: 80_000 }).status() == 204
     expect ann.get("/hires/1").json_at("wagons") == `["W7"]`
-    expect next_mail().is_empty()
+    expect next_night().is_empty()
 
     expect admin().delete("/hires/1").status() == 204
-    expect next_mail()[2..] == ["W7: Leeds, covered, unusable on c4"]
+    expect next_night().lines_for("bo")[2..] == ["W7: Leeds, covered, unusable on c4"]
   })
 }
 
@@ -173,19 +162,19 @@ test "a mail goes by the days that still count, and none comes once they have pa
   with_hire((ann, bo) => {
     expect scenes.move_end(ann, 1, 11).status() == 204
     expect bo.post("/searches", search_with_days(the_filter, 10, 13)).status() == 201
-    expect next_mail() == mail_of(["W3"], 10, 13)
-    for _ in 7..=11 { expect next_mail().is_empty() }
-    expect next_mail() == mail_of(["W1", "W2"], 12, 13)
+    expect next_night().lines_for("bo") == mail_of(["W3"], 10, 13)
+    for _ in 7..=11 { expect next_night().is_empty() }
+    expect next_night().lines_for("bo") == mail_of(["W1", "W2"], 12, 13)
 
-    expect next_mail().is_empty()
+    expect next_night().is_empty()
     put_wagon("W4")
     expect results(bo).has("W4")
-    expect next_mail().is_empty() and results(bo).is_empty()
+    expect next_night().is_empty() and results(bo).is_empty()
     search = bo.get("/searches/1")
     expect search.text_at("free_from") == march(10) and search.text_at("free_to") == march(13)
 
     expect bo.put("/searches/1", search_with_days(the_filter, 10, 15)).status() == 204
-    expect next_mail() == mail_of(["W4"], 15, 15)
+    expect next_night().lines_for("bo") == mail_of(["W4"], 15, 15)
   })
 }
 
@@ -201,7 +190,7 @@ test "a search that was saved before there were hires ignores them" {
 
   scenes.with_upgraded_server(15, rows, () => {
     expect hire(admin(), ["W1"], 1, 31).status() == 201
-    expect next_mail()
+    expect next_night().lines_for("bo")
       == [`These wagons newly match your search "Grain".`, "", "W1: Leeds, covered"]
   })
 }

@@ -2,7 +2,7 @@ import json
 import tasks
 import server/scenarios { Reply, TestClient, anonymous, host, wait }
 import ./scenes {
-  WagonBody, add_shipper, adder, admin, editor, find, is_conflict, next_mails, number_json, numbers,
+  WagonBody, add_shipper, adder, admin, editor, find, is_conflict, next_night, number_json, numbers,
   renumber, try_put, try_renumber, with_server,
 }
 
@@ -225,7 +225,7 @@ test "an edit under a wagon's old number makes no copy, and an add doesn't overw
     scenes.put_class("c4")
     scenes.put_wagon("W1")
     _ = scenes.save_search(ann, "covered")
-    expect next_mails() == [["W1"]]
+    expect next_night().wagons_for("ann") == [["W1"]]
     expect scenes.hire(ann, ["W1"], 3, 7).status() == 201
     renumber("W1", "W7")
 
@@ -234,14 +234,14 @@ test "an edit under a wagon's old number makes no copy, and an add doesn't overw
     expect depots() == ["W7 Leeds"]
     expect scenes.hire(bo, ["W1"], 3, 7).status() == 400
     expect scenes.refused_wagons(scenes.hire(bo, ["W7"], 3, 7)) == ["W7"]
-    expect next_mails().is_empty()
+    expect next_night().is_empty()
 
     heavy = WagonBody { tare_kg: 30_000 }
     expect try_put(adder(), "W7", heavy).status() == 412 and find("payload_c4 = 58000") == ["W7"]
     expect try_put(editor(), "W7", heavy).status() == 204 and find("payload_c4 = 50000") == ["W7"]
 
     scenes.add_wagon("W1")
-    expect next_mails() == [["W1"]]
+    expect next_night().wagons_for("ann") == [["W1"]]
     scenes.put_wagon("W1")
     expect admin().delete("/wagons/W1").status() == 204
     scenes.put_wagon("W1")
