@@ -1,11 +1,10 @@
 // What the database refuses, whoever sends it.
 import sql
 import tasks
-import server/db
 import server/scenarios { day, set_peer, wait }
 import server/test_db
 import ./payload
-import ./scenes { WagonBody, execute, find, pass, put_class, put_wagon, with_server }
+import ./scenes { WagonBody, execute, find, pass, put_class, put_wagon, transact, with_server }
 
 with scenarios
 
@@ -59,29 +58,29 @@ test "the database refuses a payload that's wrong, stale or missing" {
   })
 }
 
-// Adds W1 with its payload on C4. That's checked at once, and committed 300 ms later.
-fn insert_slowly() {
-  with db.Pool = db.new_pool(), db.Db = test_db.of_scene() {
-    db.transaction(tx => {
-      tx.execute(sql.unchecked("""
-        insert into wagon values ('W1', 22000, 4, 14040, true, 'Leeds',
-          jsonb_build_object('c4', 58000), jsonb_build_object('c4', false))
-        """))
-      tx.execute(sql.unchecked("set constraints all immediate"))
-      scenes.stay_busy(edit tx, 300ms)
-    })
-  }
+// Staff act 100 ms into another program's transaction.
+fn during(transaction: concurrent fn(), staff_act: concurrent fn()) {
+  _ = tasks.all(transaction, () => {
+    wait(100ms)
+    staff_act()
+  })
 }
+
+const insert_w1_on_c4: Sql = """
+  insert into wagon values ('W1', 22000, 4, 14040, true, 'Leeds',
+    jsonb_build_object('c4', 58000), jsonb_build_object('c4', false))
+  """
 
 test "a class that changes while another program commits a wagon leaves no stale payload" {
   with_server(() => {
     put_class("c4")
-    _ = tasks.all(
-      () => insert_slowly(),
-      () => {
-        wait(100ms)
-        put_class("c4", kg_per_axle: 19_000)
-      },
+    during(
+      () => transact([
+        :run(insert_w1_on_c4),
+        :run("set constraints all immediate"),
+        :stay_busy(300ms),
+      ]),
+      () => put_class("c4", kg_per_axle: 19_000),
     )
 
     expect find("payload_c4 = 54000") == ["W1"]
@@ -91,22 +90,11 @@ test "a class that changes while another program commits a wagon leaves no stale
 test "a serializable program can't commit a payload from a class's old limits" {
   with_server(() => {
     put_class("c4")
-    _ = tasks.all(
-      () => with db.Pool = db.new_pool(), db.Db = test_db.of_scene() {
-        db.serializable(tx => {
-          scenes.stay_busy(edit tx, 300ms)
-          tx.execute(sql.unchecked("""
-            insert into wagon values ('W1', 22000, 4, 14040, true, 'Leeds',
-              jsonb_build_object('c4', 58000), jsonb_build_object('c4', false))
-            """))
-        }) catch e {
-          expect e.code == raised
-        }
+    during(
+      () => transact([:stay_busy(300ms), :run(insert_w1_on_c4)], is_serializable: true) catch e {
+        expect e.code == raised
       },
-      () => {
-        wait(100ms)
-        put_class("c4", kg_per_axle: 19_000)
-      },
+      () => put_class("c4", kg_per_axle: 19_000),
     )
 
     expect find("payload_c4 > 54000") == []
@@ -120,17 +108,12 @@ const fleet_changes: [Sql] = [
   "update line_class set kg_per_axle = 18000 where name = 'c4'",
 ]
 
-// Another program reads the fleet, and 300 ms later makes a change, with the payloads that it sees.
-fn change_slowly(edit tx: db.Tx, change: Sql) {
-  scenes.stay_busy(edit tx, 300ms)
-  tx.execute(sql.unchecked(change))
-  tx.execute(sql.unchecked("""
-    update wagon set (payload_kg, unusable) = (
-      select jsonb_object_agg(class, kg), jsonb_object_agg(class, kg = 0)
-      from true_payload where true_payload.number = wagon.number)
-    where number in (select number from true_payload where not is_stored)
-    """))
-}
+const store_payloads_as_seen: Sql = """
+  update wagon set (payload_kg, unusable) = (
+    select jsonb_object_agg(class, kg), jsonb_object_agg(class, kg = 0)
+    from true_payload where true_payload.number = wagon.number)
+  where number in (select number from true_payload where not is_stored)
+  """
 
 // The other program tries again if it's told of a conflict, so both changes have to succeed.
 test "any change by another program, beside any by staff, leaves every payload true" {
@@ -138,22 +121,16 @@ test "any change by another program, beside any by staff, leaves every payload t
   with_server(() => {
     put_class("c4")
     put_wagon("W1")
-    _ = tasks.all(
-      () => with db.Pool = db.new_pool(), db.Db = test_db.of_scene() {
-        if is_serializable {
-          db.serializable(tx => change_slowly(edit tx, change))
-        } else {
-          db.read_committed(tx => change_slowly(edit tx, change))
-        }
-      },
-      () => {
-        wait(100ms)
-        match staff_change {
-          0 => put_wagon("W3")
-          1 => put_wagon("W1", WagonBody { axles: 2 })
-          2 => put_class("d4", kg_per_axle: 22_500)
-          else => put_class("c4", kg_per_meter: 4_000)
-        }
+    during(
+      () => transact(
+        [:stay_busy(300ms), :run(change), :run(store_payloads_as_seen)],
+        is_serializable,
+      ),
+      () => match staff_change {
+        0 => put_wagon("W3")
+        1 => put_wagon("W1", WagonBody { axles: 2 })
+        2 => put_class("d4", kg_per_axle: 22_500)
+        else => put_class("c4", kg_per_meter: 4_000)
       },
     )
 
@@ -171,7 +148,7 @@ test "an upgrade mends the payloads that were stored before they were checked" {
       """,
   ]
 
-  scenes.with_upgraded_server(8, rows, () => {
+  scenes.with_upgraded_server(scenes.migrations_before_payload_checks, rows, () => {
     expect find("payload_a = 0 and unusable_a and payload_c4 = 10000 and not unusable_c4")
       == ["NONE", "WRONG"]
   })

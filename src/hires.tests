@@ -1,9 +1,9 @@
 import tasks
-import server/scenarios { Reply, anonymous, day, host, move_clock, wait }
+import server/scenarios { anonymous, day, move_clock, wait }
 import server/two_worlds
 import ./scenes {
-  HireBody, admin, refused_field, hire, hire_json, is_conflict, march, move_end, refused_wagons,
-  renumber, try_renumber, with_hire, with_server,
+  HireBody, admin, refused_field, hire, hire_json, is_conflict, march, move_end, overlap,
+  refused_wagons, renumber, try_renumber, with_hire, with_server,
 }
 
 with scenarios
@@ -310,7 +310,7 @@ test "of twenty requests for the same wagons, at two servers, just one gets them
     wait(2s)
     replies = tasks.map_index(20, at => {
       shipper = if at % 2 == 0 { ann } else { bo }
-      client = if at % 4 < 2 { shipper } else { shipper.with_host(host("spare").address()) }
+      client = if at % 4 < 2 { shipper } else { scenes.at_spare(shipper) }
       hire(client, if at % 8 < 4 { ["W1", "W2", "W3"] } else { ["W3", "W2", "W1"] }, 22, 25)
     })
 
@@ -321,29 +321,13 @@ test "of twenty requests for the same wagons, at two servers, just one gets them
   })
 }
 
-// Sends `first`, which gets as far as writing its wagons, and then `second`. Returns their replies.
-fn overlapping(
-  first: concurrent fn() -> Reply,
-  second: concurrent fn() -> Reply,
-) -> (Reply, Reply) {
-  (_, first_reply, second_reply) = tasks.all(
-    () => scenes.hold_locks(["lock table hired_wagon in share mode"], 1s),
-    () => {
-      wait(100ms)
-      first()
-    },
-    () => {
-      wait(700ms)
-      second()
-    },
-  )
-
-  (first_reply, second_reply)
-}
+// The first request of an `overlap` gets as far as writing a hire's wagons.
+const hires_lock: Sql = "lock table hired_wagon in share mode"
 
 test "a longer hire and a new one can't both have a day" {
   with_hire((ann, bo) => {
-    (longer, new) = overlapping(() => move_end(ann, 1, 25), () => hire(bo, ["W3", "W2"], 25, 26))
+    (longer, new) =
+      overlap(hires_lock, () => move_end(ann, 1, 25), () => hire(bo, ["W3", "W2"], 25, 26))
     expect (longer.status() == 204) != (new.status() == 201)
     expect refused_wagons(if longer.status() == 204 { new } else { longer }) == ["W2"]
   })
@@ -351,7 +335,8 @@ test "a longer hire and a new one can't both have a day" {
 
 test "a hire's wagons aren't free while its end is being moved" {
   with_hire((ann, bo) => {
-    (shorter, new) = overlapping(() => move_end(ann, 1, 15), () => hire(bo, ["W1", "W2"], 15, 15))
+    (shorter, new) =
+      overlap(hires_lock, () => move_end(ann, 1, 15), () => hire(bo, ["W1", "W2"], 15, 15))
     expect shorter.status() == 204 and refused_wagons(new) == ["W1", "W2"]
   })
 }
@@ -361,7 +346,7 @@ test "two changes to one hire take turns" {
     expect hire(admin(), ["W3"], 10, 20).status() == 201
     for (id, client) in [(1, ann), (2, admin())] {
       (cancelled, moved) =
-        overlapping(() => admin().delete("/hires/{id}"), () => move_end(client, id, 25))
+        overlap(hires_lock, () => admin().delete("/hires/{id}"), () => move_end(client, id, 25))
       expect cancelled.status() == 204 and moved.status() == 404
     }
   })
@@ -370,7 +355,8 @@ test "two changes to one hire take turns" {
 test "a wagon or a shipper isn't removed while it's being hired" {
   path = each("/wagons/W3", "/shippers/2")
   with_hire((_, bo) => {
-    (hired, removal) = overlapping(() => hire(bo, ["W3"], 10, 20), () => admin().delete(path))
+    (hired, removal) =
+      overlap(hires_lock, () => hire(bo, ["W3"], 10, 20), () => admin().delete(path))
     expect hired.status() == 201 and is_conflict(removal, "on_hire")
   })
 }
@@ -378,7 +364,7 @@ test "a wagon or a shipper isn't removed while it's being hired" {
 test "a wagon that's renumbered while it's being hired is in the hire" {
   with_hire((_, bo) => {
     (hired, renumbered) =
-      overlapping(() => hire(bo, ["W3"], 10, 20), () => try_renumber("W3", "W7"))
+      overlap(hires_lock, () => hire(bo, ["W3"], 10, 20), () => try_renumber("W3", "W7"))
     expect hired.status() == 201 and renumbered.status() == 204
     expect bo.get("/hires/2").json_at("wagons") == `["W7"]`
   })
@@ -387,7 +373,7 @@ test "a wagon that's renumbered while it's being hired is in the hire" {
 test "a wagon can't be hired by the number that it's losing" {
   with_hire((_, bo) => {
     (renumbered, hired) =
-      overlapping(() => try_renumber("W3", "W7"), () => hire(bo, ["W3"], 10, 20))
+      overlap(hires_lock, () => try_renumber("W3", "W7"), () => hire(bo, ["W3"], 10, 20))
     expect renumbered.status() == 204 and hired.status() == 400
   })
 }
@@ -396,9 +382,9 @@ test "a hire keeps a wagon that's renumbered while its end is being moved" {
   is_moved_first = each(false, true)
   with_hire((ann, bo) => {
     (first, second) = if is_moved_first {
-      overlapping(() => move_end(ann, 1, 25), () => try_renumber("W1", "W7"))
+      overlap(hires_lock, () => move_end(ann, 1, 25), () => try_renumber("W1", "W7"))
     } else {
-      overlapping(() => try_renumber("W1", "W7"), () => move_end(ann, 1, 25))
+      overlap(hires_lock, () => try_renumber("W1", "W7"), () => move_end(ann, 1, 25))
     }
 
     expect first.status() == 204 and second.status() == 204
@@ -416,7 +402,7 @@ test "a hire that's extended just before midnight keeps its wagons and its shipp
   path = each("/wagons/W1", "/shippers/1")
   with_hire((ann, _) => {
     go_to_last_moment()
-    (longer, removal) = overlapping(() => move_end(ann, 1, 25), () => admin().delete(path))
+    (longer, removal) = overlap(hires_lock, () => move_end(ann, 1, 25), () => admin().delete(path))
     expect longer.status() == 204 and is_conflict(removal, "on_hire")
   })
 }
@@ -424,7 +410,8 @@ test "a hire that's extended just before midnight keeps its wagons and its shipp
 test "a hire that's extended just before midnight follows a renumbering just after" {
   with_hire((ann, _) => {
     go_to_last_moment()
-    (longer, renumbered) = overlapping(() => move_end(ann, 1, 25), () => try_renumber("W1", "W7"))
+    (longer, renumbered) =
+      overlap(hires_lock, () => move_end(ann, 1, 25), () => try_renumber("W1", "W7"))
     expect longer.status() == 204 and renumbered.status() == 204
     expect ann.get("/hires/1").json_at("wagons") == `["W2","W7"]`
   })

@@ -1,5 +1,4 @@
 import tasks
-import server/db
 import server/scenarios {
   TestClient, becomes_true, checkpoint, day, kill, mail_relay_address, main_host, move_clock,
   set_peer, start, wait,
@@ -515,10 +514,8 @@ test "the database refuses to record a wagon twice for one search" {
   with_server(() => {
     _ = set_up_ann()
     pass(day)
-    with db.Pool = db.new_pool(), db.Db = test_db.of_scene() {
-      again: sql.Statement = sql.unchecked("insert into mailed_wagon select * from mailed_wagon")
-      expect db.execute(again) fails error.Error { status: 409, .. }
-    }
+    again: Sql = "insert into mailed_wagon select * from mailed_wagon"
+    expect scenes.execute(again) fails error.Error { status: 409, .. }
   })
 }
 

@@ -2,6 +2,7 @@
 // and clock. That starts on 2027-03-01, just after 09:00 UTC.
 import json
 import sql
+import tasks
 import server/db { Schema }
 import server/scenarios {
   Reply, TestClient, as_user, checkpoint, day, host, mail_relay_address, move_clock, wait,
@@ -22,6 +23,9 @@ pub fn with_server(scene: fn()) {
   with_upgraded_server(database.Migrations.steps.size, [], scene)
 }
 
+// How many migrations come before check_payloads, create_hire and add_wagon_id.
+pub const migrations_before_payload_checks = 8
+pub const migrations_before_hires = 15
 pub const migrations_before_ids = 18
 
 // The server starts on a database that has had only its first migrations, and then `inserts`.
@@ -53,6 +57,11 @@ pub fn start_spare_server() {
     .start_service("{arguments.replace("127.0.0.1", "server")} HOST=0.0.0.0 HOSTS=spare PORT=8090")
 }
 
+// The same client, calling that copy.
+pub fn at_spare(client: TestClient) -> TestClient { client.with_host(host("spare").address()) }
+
+// ## Callers and their replies
+
 fn with_token(name: Str, token: Str) -> TestClient {
   as_user(name).with_header("authorization", "Bearer {token}")
 }
@@ -68,6 +77,28 @@ pub fn add_shipper(name: Str) -> TestClient {
   id = admin().post("/shippers", shipper_json(name, "{name}@example.com")).int_at("id")
   with_token(name, admin().post("/shippers/{id}/token", "").text_at("token"))
 }
+
+// There's the class c4 and the wagon W1. The scene is given Ann and Bo.
+pub fn with_shippers(scene: fn(TestClient, TestClient)) {
+  with_server(() => {
+    (ann, bo) = (add_shipper("ann"), add_shipper("bo"))
+    put_class("c4")
+    put_wagon("W1")
+    scene(ann, bo)
+  })
+}
+
+// The field that a 400 names.
+pub fn refused_field(reply: Reply) -> Text {
+  expect reply.status() == 400
+  reply.text_at("field")
+}
+
+pub fn is_conflict(reply: Reply, code: Str) -> Bool {
+  reply.status() == 409 and reply.text_at("code") == code
+}
+
+// ## The fleet
 
 // On C4, this one may carry 58,000 kg.
 pub data WagonBody is json.Json {
@@ -120,42 +151,19 @@ pub fn put_class(name: Str, kg_per_axle: Int = 20_000, kg_per_meter: Int = 8_000
   expect admin().put("/line-classes/{name}", limits_json(kg_per_axle, kg_per_meter)).status() == 204
 }
 
-// Sends a statement straight to the database, as another program might.
-pub fn execute(statement: Sql) {
-  with db.Pool = db.new_pool(), db.Db = test_db.of_scene() {
-    _ = db.execute(sql.unchecked(statement))
-  }
-}
-
-// Keeps a transaction open, which can't sleep.
-pub fn stay_busy(edit tx: db.Tx, time: Duration) {
-  until = Clock.now() + time
-  while Clock.now() < until { _ = tx.one<Int>(sql.unchecked("select 1")) }
-}
-
-// Holds the locks that these statements take, as another program might.
-pub fn hold_locks(statements: [Sql], time: Duration) {
-  with db.Pool = db.new_pool(), db.Db = test_db.of_scene() {
-    db.transaction(tx => {
-      for statement in statements { tx.execute(sql.unchecked(statement)) }
-      stay_busy(edit tx, time)
-    })
-  }
-}
-
-// Adds wagons W1 and on straight to the database. Their tares all differ. Call it before there's a
-// class, or the database refuses them for having no payload on it.
-pub fn insert_wagons(count: Int) {
-  with db.Pool = db.new_pool(), db.Db = test_db.of_scene() {
-    _ = db.execute(sql.unchecked("""
-      insert into wagon (number, tare_kg, axles, length_mm, covered, depot)
-      select 'W' || n, 20000 + n, 4, 14040, true, 'Leeds' from generate_series(1, {count}::int) n
-      """))
-  }
-}
+// ## Searches and their mail
 
 pub fn search_json(filter: Str, name: Str = "Grain") -> Text {
   json.object().put("name", name).put("filter", filter).finish()
+}
+
+pub fn search_with_days(filter: Str, from: Int, to: Int, name: Str = "Grain") -> Text {
+  json.object()
+    .put("name", name)
+    .put("filter", filter)
+    .put("free_from", march(from))
+    .put("free_to", march(to))
+    .finish()
 }
 
 pub fn save_search(shipper: TestClient, filter: Str, name: Str = "Grain") -> Int {
@@ -175,22 +183,6 @@ pub fn next_night() -> Inbox {
   mail_since(since)
 }
 
-// There's the class c4 and the wagon W1. The scene is given Ann and Bo.
-pub fn with_shippers(scene: fn(TestClient, TestClient)) {
-  with_server(() => {
-    (ann, bo) = (add_shipper("ann"), add_shipper("bo"))
-    put_class("c4")
-    put_wagon("W1")
-    scene(ann, bo)
-  })
-}
-
-// The field that a 400 names.
-pub fn refused_field(reply: Reply) -> Text {
-  expect reply.status() == 400
-  reply.text_at("field")
-}
-
 // ## Hires
 
 pub fn march(day_of_month: Int) -> Text { "2027-03-{day_of_month.zero_pad(2)}" }
@@ -206,23 +198,10 @@ pub fn hire(client: TestClient, wagons: List<Text>, from: Int, to: Int) -> Reply
   client.post("/hires", hire_json(wagons, from, to))
 }
 
-pub fn search_with_days(filter: Str, from: Int, to: Int, name: Str = "Grain") -> Text {
-  json.object()
-    .put("name", name)
-    .put("filter", filter)
-    .put("free_from", march(from))
-    .put("free_to", march(to))
-    .finish()
-}
-
 pub fn end_json(to: Str) -> Text { json.object().put("to", to).finish() }
 
 pub fn move_end(client: TestClient, id: Int, to: Int) -> Reply {
   client.put("/hires/{id}", end_json(march(to)))
-}
-
-pub fn is_conflict(reply: Reply, code: Str) -> Bool {
-  reply.status() == 409 and reply.text_at("code") == code
 }
 
 // The wagons that a refusal names.
@@ -240,4 +219,70 @@ pub fn with_hire(scene: fn(TestClient, TestClient)) {
     expect hire(ann, ["W2", "W1"], 10, 20).int_at("id") == 1
     scene(ann, bo)
   })
+}
+
+// ## Another program on the same database
+
+pub type Act = run(Sql) | stay_busy(Duration)
+
+pub fn transact(acts: [Act], is_serializable: Bool = true) {
+  with db.Pool = db.new_pool(), db.Db = test_db.of_scene() {
+    if is_serializable {
+      db.serializable(tx => perform(edit tx, acts))
+    } else {
+      db.read_committed(tx => perform(edit tx, acts))
+    }
+  }
+}
+
+fn perform(edit tx: db.Tx, acts: [Act]) {
+  for act in acts {
+    match act {
+      :run(statement) => tx.execute(sql.unchecked(statement))
+
+      // A transaction can't sleep.
+      :stay_busy(time) => {
+        until = Clock.now() + time
+        while Clock.now() < until { _ = tx.one<Int>(sql.unchecked("select 1")) }
+      }
+    }
+  }
+}
+
+pub fn execute(statement: Sql) { transact([:run(statement)]) }
+
+pub fn hold_locks(statements: [Sql], time: Duration) {
+  transact(statements.map(statement => Act.run(statement)) + [:stay_busy(time)])
+}
+
+// Adds wagons W1 and on. Their tares all differ. Call it before there's a class, or the database
+// refuses them for having no payload on it.
+pub fn insert_wagons(count: Int) {
+  execute("""
+    insert into wagon (number, tare_kg, axles, length_mm, covered, depot)
+    select 'W' || n, 20000 + n, 4, 14040, true, 'Leeds' from generate_series(1, {count}::int) n
+    """)
+}
+
+// Holds `lock` for a second, and meanwhile sends each request after its delay. So both have begun
+// before either can write what's locked. Returns their replies.
+pub fn overlap(
+  lock: Sql,
+  first: concurrent fn() -> Reply,
+  second: concurrent fn() -> Reply,
+  delays: (Duration, Duration) = (100ms, 700ms),
+) -> (Reply, Reply) {
+  (_, first_reply, second_reply) = tasks.all(
+    () => hold_locks([lock], 1s),
+    () => {
+      wait(delays.0)
+      first()
+    },
+    () => {
+      wait(delays.1)
+      second()
+    },
+  )
+
+  (first_reply, second_reply)
 }

@@ -1,6 +1,6 @@
 import tasks
 import server/access_test { Customer }
-import server/scenarios { anonymous, day, wait }
+import server/scenarios { anonymous, day }
 import server/two_worlds
 import ./scenes {
   WagonBody, admin, add_shipper, numbers, pass, put_class, put_wagon, save_search, search_json,
@@ -88,26 +88,6 @@ test "two searches that are saved at once can't both be a shipper's 200th" {
     for _ in 0..199 { _ = save_search(ann, "covered") }
     statuses = tasks.map_index(2, _ => ann.post("/searches", search_json("covered")).status())
     expect statuses.sorted() == [201, 409]
-  })
-}
-
-// A statement takes none of a scene's time, so a lock stands in for a slow one.
-test "a shipper's slow searches don't hold up another shipper" {
-  with_server(() => {
-    (ann, bo) = (add_shipper("ann"), add_shipper("bo"))
-    id = save_search(ann, "covered")
-    _ = tasks.all(
-      () => scenes.hold_locks(["lock table wagon"], 2s),
-      () => {
-        wait(100ms)
-        statuses = tasks.map_index(20, _ => ann.get("/searches/{id}/wagons").status())
-        expect statuses.all(status => status == 200)
-      },
-      () => {
-        wait(500ms)
-        expect bo.with_timeout(1s).get("/searches").end is :status(200)
-      },
-    )
   })
 }
 

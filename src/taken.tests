@@ -188,7 +188,7 @@ test "a search that was saved before there were hires ignores them" {
       """,
   ]
 
-  scenes.with_upgraded_server(15, rows, () => {
+  scenes.with_upgraded_server(scenes.migrations_before_hires, rows, () => {
     expect hire(admin(), ["W1"], 1, 31).status() == 201
     expect next_night().lines_for("bo")
       == [`These wagons newly match your search "Grain".`, "", "W1: Leeds, covered"]

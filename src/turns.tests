@@ -9,15 +9,17 @@ import ./scenes { WagonBody, add_shipper, admin, hold_locks, with_server }
 with scenarios
 
 // These stop every route but the lists of classes and shippers, and let anyone sign in.
-const locks: [Sql] = [
+const all_locks: [Sql] = [
   "lock table wagon, search, fleet_lock, hire",
   "lock table shipper in exclusive mode",
 ]
 
 type Caller = ann | staff
 
-// Each has a caller, a method, a path and a body.
-fn requests() -> List<(Caller, Str, Str, Text)> {
+// A caller, a method, a path and a body.
+type Request = (Caller, Str, Str, Text)
+
+fn requests() -> List<Request> {
   search = scenes.search_json("covered")
   shipper = scenes.shipper_json("cy", "cy@example.com")
   [
@@ -48,8 +50,10 @@ fn requests() -> List<(Caller, Str, Str, Text)> {
   ]
 }
 
-test "a caller's slow requests hold up nobody else, and each is answered in the end" {
-  (caller, method, path, body) = requests()[each(0..requests().size)]
+// Sends the request 20 times at once while the locks are held. Meanwhile Bo reads `bos_path`, and
+// whichever of Ann and staff isn't busy lists the classes.
+fn expect_nobody_held_up(request: Request, locks: [Sql], bos_path: Str) {
+  (caller, method, path, body) = request
   with_server(() => {
     (ann, bo) = (add_shipper("ann"), add_shipper("bo"))
     scenes.put_wagon("W1")
@@ -76,15 +80,24 @@ test "a caller's slow requests hold up nobody else, and each is answered in the 
         statuses = tasks.map_index(20, _ => busy.call(method, path, body).status())
         expect statuses.count(status => status < 300) == if refusal == 0 { 20 } else { 1 }
         expect statuses.all(status => status < 300 or status == refusal)
+        if method == "GET" { expect statuses.all(status => status == 200) }
       },
       () => {
         wait(300ms)
-        for client in [bo, other] {
-          expect client.with_timeout(300ms).get("/line-classes").end is :status(200)
+        for (client, other_path) in [(bo, bos_path), (other, "/line-classes")] {
+          expect client.with_timeout(300ms).get(other_path).end is :status(200)
         }
       },
     )
   })
+}
+
+test "a caller's slow requests hold up nobody else, and each is answered in the end" {
+  expect_nobody_held_up(requests()[each(0..requests().size)], all_locks, "/line-classes")
+}
+
+test "a shipper's slow searches don't hold up another shipper" {
+  expect_nobody_held_up((:ann, "GET", "/searches/1/wagons", ""), ["lock table wagon"], "/searches")
 }
 
 test "a request that gets no turn in 30 s does nothing, and those that have begun keep their time" {

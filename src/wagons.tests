@@ -1,6 +1,5 @@
 import json
-import tasks
-import server/scenarios { Reply, TestClient, anonymous, host, wait }
+import server/scenarios { Reply, TestClient, anonymous, wait }
 import ./scenes {
   WagonBody, add_shipper, adder, admin, editor, find, is_conflict, next_night, number_json, numbers,
   renumber, try_put, try_renumber, with_server,
@@ -161,30 +160,22 @@ fn depots() -> List<Text> {
 
 // Sends the first request to one server, and the second to another, a little before or after it.
 // Neither can write a wagon until both have had time to look.
-fn race(
+fn at_two_servers(
   first: concurrent fn() -> Reply,
   second: concurrent fn(TestClient) -> Reply,
 ) -> (Reply, Reply) {
   scenes.start_spare_server()
   wait(2s)
-  delay = each(100ms, 200ms, 300ms)
-  (_, first_reply, second_reply) = tasks.all(
-    () => scenes.hold_locks(["lock table wagon in share mode"], 600ms),
-    () => {
-      wait(200ms)
-      first()
-    },
-    () => {
-      wait(delay)
-      second(admin().with_host(host("spare").address()))
-    },
+  scenes.overlap(
+    "lock table wagon in share mode",
+    first,
+    () => second(scenes.at_spare(admin())),
+    delays: (200ms, each(100ms, 200ms, 300ms)),
   )
-
-  (first_reply, second_reply)
 }
 
 fn race_to_w7(method: Str, path: Str, body: Str) -> (Reply, Reply) {
-  race(() => try_renumber("W1", "W7"), staff => staff.call(method, path, body))
+  at_two_servers(() => try_renumber("W1", "W7"), staff => staff.call(method, path, body))
 }
 
 test "of two wagons that are given one number at once, just one gets it" {
@@ -304,7 +295,7 @@ test "an addition that's repeated under its key gets the first reply, and does n
 
 test "of two wagons that are only added under one number at once, just one is" {
   with_server(() => {
-    (first, second) = race(
+    (first, second) = at_two_servers(
       () => try_put(adder(), "W3"),
       staff => try_put(staff.with_header("if-none-match", "*"), "W3", york),
     )
@@ -316,7 +307,7 @@ test "of two wagons that are only added under one number at once, just one is" {
 test "a wagon that's edited and renumbered at once isn't copied" {
   with_server(() => {
     scenes.put_wagon("W3")
-    (renumbered, edited) = race(
+    (renumbered, edited) = at_two_servers(
       () => try_renumber("W3", "W4"),
       staff => try_put(staff, "W3", WagonBody { depot: "Hull" }),
     )
@@ -333,7 +324,7 @@ test "a wagon that's only edited while it's being removed doesn't come back" {
   with_server(() => {
     scenes.put_wagon("W3")
     (edited, removed) =
-      race(() => try_put(editor(), "W3", york), staff => staff.delete("/wagons/W3"))
+      at_two_servers(() => try_put(editor(), "W3", york), staff => staff.delete("/wagons/W3"))
     expect edited.status() is 204 | 412 and removed.status() == 204
     expect depots().is_empty()
   })
