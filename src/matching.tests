@@ -19,23 +19,39 @@ table Class | kg_per_axle: Int | kg_per_meter: Int {
 }
 
 // A few values of each, so that ties and both limits come up.
-type Three = Int where 0 <= it <= 2
-const tares = [22_000, 32_000, 57_606]
-const axle_counts = [2, 4, 6]
-const lengths = [6_400, 9_001, 14_040]
+table Tare | kg: Int {
+  light    | 22_000
+  medium   | 32_000
+  heavy    | 57_606
+}
 
-data Shape { tare: Three, axles: Three, length: Three, covered: Bool, is_at_leeds: Bool }
+table Axles | count: Int {
+  two       | 2
+  four      | 4
+  six       | 6
+}
+
+table Length | mm: Int {
+  short      | 6_400
+  medium     | 9_001
+  long       | 14_040
+}
+
+data Shape { tare: Tare, axles: Axles, length: Length, covered: Bool, is_at_leeds: Bool }
+
+const light = Shape { tare: :light, axles: :four, length: :long, covered: true, is_at_leeds: true }
 
 fn Shape.body(self) -> WagonBody {
   WagonBody {
-    tare_kg: tares[@tare],
-    axles: axle_counts[@axles],
-    length_mm: lengths[@length],
+    tare_kg: @tare.kg,
+    axles: @axles.count,
+    length_mm: @length.mm,
     covered: @covered,
     depot: if @is_at_leeds { "Leeds" } else { "leeds" },
   }
 }
 
+// A wagon's number is W and its slot.
 type Slot = Int where 0 <= it <= 4
 
 // A class may be given another's limits.
@@ -208,14 +224,30 @@ fn Model.new(first: [Shape]) -> Model {
 
 // ## Filters
 
-type Comparison = Int where 0 <= it <= 5
-const comparisons: List<Text> = ["=", "!=", "<", "<=", ">", ">="]
+table Comparison | sign: Str {
+  equal          | "="
+  unequal        | "!="
+  under          | "<"
+  at_most        | "<="
+  over           | ">"
+  at_least       | ">="
+}
+
+table Load | kg: Int {
+  kg_0     | 0
+  kg_18000 | 18_000
+  kg_50000 | 50_000
+}
+
+// A filter can't name d4, since it may not have been added.
+type NamedClass = Class where it != :d4
+type Measure = tare(Tare) | axles(Axles) | length(Length)
 
 type Term =
-  | payload(Three, Comparison, Three)
-  | payloads(Three, Comparison, Three)
-  | unusable(Three)
-  | measure(Three, Comparison, Three)
+  | payload(NamedClass, Comparison, Load)
+  | payloads(NamedClass, Comparison, NamedClass)
+  | unusable(NamedClass)
+  | measure(Comparison, Measure)
   | number(Comparison, Slot)
   | depot(Comparison)
   | depot_like
@@ -223,16 +255,14 @@ type Term =
 
 fn Term.text(self) -> Text {
   match self {
-    :payload(class, op, kg) =>
-      "payload_{Class.all[class].name} {comparisons[op]} {[0, 18_000, 50_000][kg]}"
-    :payloads(left, op, right) =>
-      "payload_{Class.all[left].name} {comparisons[op]} payload_{Class.all[right].name}"
-    :unusable(class) => "unusable_{Class.all[class].name}"
-    :measure(0, op, at) => "tare_kg {comparisons[op]} {tares[at]}"
-    :measure(1, op, at) => "axles {comparisons[op]} {axle_counts[at]}"
-    :measure(_, op, at) => "length_mm {comparisons[op]} {lengths[at]}"
-    :number(op, n) => "number {comparisons[op]} 'W{n}'"
-    :depot(op) => "depot {comparisons[op]} 'Leeds'"
+    :payload(class, op, load) => "payload_{class.name} {op.sign} {load.kg}"
+    :payloads(left, op, right) => "payload_{left.name} {op.sign} payload_{right.name}"
+    :unusable(class) => "unusable_{class.name}"
+    :measure(op, :tare(tare)) => "tare_kg {op.sign} {tare.kg}"
+    :measure(op, :axles(axles)) => "axles {op.sign} {axles.count}"
+    :measure(op, :length(length)) => "length_mm {op.sign} {length.mm}"
+    :number(op, n) => "number {op.sign} 'W{n}'"
+    :depot(op) => "depot {op.sign} 'Leeds'"
     :depot_like => "depot like 'LE%s'"
     :covered => "covered"
   }
@@ -277,23 +307,24 @@ test "searches find what the model finds, after any changes" (
   })
 }
 
+type Kind = put_wagon | add_wagon | edit_wagon | remove_wagon | renumber
+type LowSlot = Slot where it <= 2
+
 // There are only three numbers, so that each is freed, taken and left again.
 test "adding, editing, removing and renumbering in any order agree with the model" (
-  steps: [(Slot, Three, Three, Shape); 40],
+  steps: [(Kind, LowSlot, LowSlot, Shape); 40],
 ) {
   set_time_limit(5m)
   scenes.with_server(() => {
-    var model = Model.new([plain_wagon])
+    var model = Model.new([light])
     for (kind, n, other, shape) in steps {
-      changes: [Change; 5] = [
-        :put_wagon(n, shape),
-        :add_wagon(n, shape),
-        :edit_wagon(n, shape),
-        :remove_wagon(n),
-        :renumber(n, other),
-      ]
-
-      model.change(changes[kind])
+      model.change(match kind {
+        :put_wagon => :put_wagon(n, shape)
+        :add_wagon => :add_wagon(n, shape)
+        :edit_wagon => :edit_wagon(n, shape)
+        :remove_wagon => :remove_wagon(n)
+        :renumber => :renumber(n, other)
+      })
     }
   })
 }
@@ -301,12 +332,12 @@ test "adding, editing, removing and renumbering in any order agree with the mode
 // A quick run has few generated inputs, so this doesn't leave any field to chance.
 test "a change to any one field of a wagon or a class is shown" {
   scenes.with_server(() => {
-    shape = Shape { tare: 0, axles: 1, length: 1, covered: true, is_at_leeds: true }
+    shape = Shape { ..light, length: :medium }
     var model = Model.new([shape, shape])
     for changed in [
-      Shape { ..shape, tare: 2 },
-      Shape { ..shape, axles: 0 },
-      Shape { ..shape, length: 2 },
+      Shape { ..shape, tare: :heavy },
+      Shape { ..shape, axles: :two },
+      Shape { ..shape, length: :long },
       Shape { ..shape, covered: false },
       Shape { ..shape, is_at_leeds: false },
     ] {
@@ -314,7 +345,7 @@ test "a change to any one field of a wagon or a class is shown" {
       model.change(:put_wagon(1, shape))
     }
 
-    model.change(:put_wagon(1, Shape { ..shape, length: 2 }))
+    model.change(:put_wagon(1, Shape { ..shape, length: :long }))
     for limits in Class.all {
       model.change(:put_class(:d4, limits))
       shown = scenes.admin().get("/line-classes").json_at("d4")
@@ -332,26 +363,30 @@ type Relay = accepts | refuses | never_confirms
 
 // Days, counted from today. They're few, so that they often overlap, pass or are out of order.
 type Offset = Int where -1 <= it <= 4
-type Length = Int where 0 <= it <= 3
-data Span { start: Offset, extra_days: Length }
+type ExtraDays = Int where 0 <= it <= 3
+data Span { start: Offset, extra_days: ExtraDays }
 
 fn date_at(offset: Int) -> Date { today().plus_days(offset) else panic("it's in 2027") }
 
 fn Span.days(self) -> List<Date> { date_at(@start).through(date_at(@start + @extra_days)) }
 
-// A caller of none is staff. A hire or a search is picked by its place in the model's list.
+// A hire or a search is picked by its place in the model's list.
+type HireIndex = Int where 0 <= it <= 2
+type SearchIndex = Int where 0 <= it <= 2
+
+// A caller of none is staff.
 type Hiring =
   | hire(Shipper?, Slot, Slot, Span)
-  | move_end(Shipper?, Three, Offset)
-  | cancel(Shipper?, Three)
-  | set_days(Three, Span)
+  | move_end(Shipper?, HireIndex, Offset)
+  | cancel(Shipper?, HireIndex)
+  | set_days(SearchIndex, Span)
 
 type Step =
   | fleet(Change)
   | hiring(Hiring)
   | save(Shipper, Condition)
-  | edit_search(Three, Condition)
-  | remove_search(Three)
+  | edit_search(SearchIndex, Condition)
+  | remove_search(SearchIndex)
   | move_shipper(Shipper)
   | restart
   | night(Relay)
@@ -478,7 +513,7 @@ fn Service.hire(edit self, owner: Shipper?, wagons: List<Text>, days: List<Date>
   }
 }
 
-fn Service.move_end(edit self, caller: Shipper?, at: Three, to: Date) {
+fn Service.move_end(edit self, caller: Shipper?, at: HireIndex, to: Date) {
   hire = copy @fleet.hires.get(at) else return
   reply = @client(caller).put("/hires/{hire.id}", scenes.end_json("{to}"))
   others = @fleet.hires.filter(other => other.id != hire.id)
@@ -501,7 +536,7 @@ fn Service.move_end(edit self, caller: Shipper?, at: Three, to: Date) {
   }
 }
 
-fn Service.cancel(edit self, caller: Shipper?, at: Three) {
+fn Service.cancel(edit self, caller: Shipper?, at: HireIndex) {
   hire = copy @fleet.hires.get(at) else return
   reply = @client(caller).delete("/hires/{hire.id}")
   if not hire.is_for(caller) {
@@ -666,12 +701,11 @@ test "saved searches and their mail agree with the model, night after night" (
 }
 
 test "two shippers' searches agree with the model through each kind of step" {
-  light = Shape { tare: 0, axles: 1, length: 2, covered: true, is_at_leeds: true }
-  heavy = Shape { tare: 2, axles: 0, length: 1, covered: false, is_at_leeds: false }
-  roomy = Condition.only(:payload(2, 5, 2))  // payload_c4 >= 50000
-  either = Condition.either(:unusable(0), :payloads(1, 2, 2), :covered)
+  heavy = Shape { tare: :heavy, axles: :two, length: :medium, covered: false, is_at_leeds: false }
+  roomy = Condition.only(:payload(:c4, :at_least, :kg_50000))
+  either = Condition.either(:unusable(:a), :payloads(:b2, :under, :c4), :covered)
   compare_with_model(
-    [light, heavy, light, Shape { ..light, tare: 1, covered: false }],
+    [light, heavy, light, Shape { ..light, tare: :medium, covered: false }],
     [
       [:save(:ann, roomy), :save(:bo, roomy), :save(:ann, either)],
       [:fleet(:put_class(:c4, :d4)), :move_shipper(:ann), :restart],
@@ -693,8 +727,6 @@ test "two shippers' searches agree with the model through each kind of step" {
   )
 }
 
-const plain_wagon = Shape { tare: 0, axles: 1, length: 2, covered: true, is_at_leeds: true }
-
 test "hires and searches with days agree with the model, night after night" (
   hires: [(Shipper?, Span); 3],
   days: [Span; 2],
@@ -707,7 +739,7 @@ test "hires and searches with days agree with the model, night after night" (
   for at, (caller, span) in hires { first.push(:hiring(:hire(caller, at, at + 1, span))) }
   later = hirings.map(hiring => Step.hiring(hiring))
   compare_with_model(
-    [plain_wagon, plain_wagon, plain_wagon, plain_wagon],
+    [light, light, light, light],
     [first, copy later[..4], later[4..8] + [:fleet(changes[0])], later[8..] + [:fleet(changes[1])]],
   )
 }
@@ -716,7 +748,7 @@ test "hires agree with the model through each kind of step" {
   soon = Span { start: 1, extra_days: 1 }
   next = Span { start: 3, extra_days: 1 }
   compare_with_model(
-    [plain_wagon, plain_wagon, plain_wagon, plain_wagon],
+    [light, light, light, light],
     [
       [
         :save(:ann, :only(:covered)),
@@ -736,7 +768,7 @@ test "hires agree with the model through each kind of step" {
         :fleet(:remove_wagon(0)),
       ],
       [:hiring(:move_end(none, 0, 0)), :fleet(:remove_wagon(0)), :hiring(:cancel(:bo, 1))],
-      [:fleet(:put_wagon(0, plain_wagon)), :night(:refuses), :edit_search(0, :only(:covered))],
+      [:fleet(:put_wagon(0, light)), :night(:refuses), :edit_search(0, :only(:covered))],
     ],
   )
 }
@@ -748,31 +780,33 @@ test "renumbered wagons agree with the model, in hires and in mail, night after 
   hirings: [Hiring; 4],
 ) {
   set_time_limit(10m)
-  var rounds: List<List<Step>> = [[:save(:ann, :only(:covered)), :save(:bo, :only(:number(2, 2)))]]
+  var rounds: List<List<Step>> = [
+    [:save(:ann, :only(:covered)), :save(:bo, :only(:number(:under, 2)))],
+  ]
   for at, (caller, span) in hires { rounds[0].push(:hiring(:hire(caller, at, at + 1, span))) }
   for at in 0..4 {
     steps = moves[at * 3..at * 3 + 3].map(((from, to)) => Step.fleet(:renumber(from, to)))
     rounds.push(steps + [:fleet(changes[at]), :hiring(hirings[at])])
   }
 
-  compare_with_model([plain_wagon, plain_wagon, Shape { ..plain_wagon, covered: false }], rounds)
+  compare_with_model([light, light, Shape { ..light, covered: false }], rounds)
 }
 
 test "wagons that swap numbers, or take a removed one's, agree with the model" {
   swap: List<Step> = [:fleet(:renumber(0, 4)), :fleet(:renumber(2, 0)), :fleet(:renumber(4, 2))]
   compare_with_model(
-    [plain_wagon, plain_wagon, Shape { ..plain_wagon, covered: false }],
+    [light, light, Shape { ..light, covered: false }],
     [
       [
         :save(:ann, :only(:covered)),
-        :save(:bo, :only(:number(0, 0))),  // number = 'W0'
+        :save(:bo, :only(:number(:equal, 0))),
         :hiring(:hire(:ann, 0, 1, Span { start: 0, extra_days: 1 })),
         :hiring(:hire(:bo, 2, 2, Span { start: 0, extra_days: 3 })),
       ],
       swap + [:fleet(:renumber(0, 1)), :fleet(:renumber(1, 1)), :fleet(:renumber(3, 1))],
-      swap + [:fleet(:add_wagon(4, plain_wagon)), :hiring(:move_end(:bo, 1, 3))],
-      [:fleet(:remove_wagon(1)), :fleet(:renumber(2, 1)), :fleet(:put_wagon(1, plain_wagon))],
-      [:fleet(:renumber(1, 3)), :fleet(:add_wagon(1, plain_wagon)), :fleet(:renumber(3, 2))],
+      swap + [:fleet(:add_wagon(4, light)), :hiring(:move_end(:bo, 1, 3))],
+      [:fleet(:remove_wagon(1)), :fleet(:renumber(2, 1)), :fleet(:put_wagon(1, light))],
+      [:fleet(:renumber(1, 3)), :fleet(:add_wagon(1, light)), :fleet(:renumber(3, 2))],
     ],
   )
 }
