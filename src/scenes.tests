@@ -98,6 +98,16 @@ pub fn is_conflict(reply: Reply, code: Str) -> Bool {
   reply.status() == 409 and reply.text_at("code") == code
 }
 
+// Every item of a list, as JSON. The pages are small, so that most lists take several.
+pub fn all_items(client: TestClient, path: Str) -> List<Text> {
+  var all = List<Text>(), after = ""
+  loop {
+    page = client.get("{path}{if path.has('?') { "&" } else { "?" }}limit=2&after={after}")
+    for at in 0..page.int_at("items.size") { all.push(page.json_at("items.{at}")) }
+    after = json.parse(page.body).at("next").opt_text() else return all
+  }
+}
+
 // ## The fleet
 
 // On C4, this one may carry 58,000 kg.
