@@ -12,37 +12,37 @@ from pathlib import Path
 from statistics import median
 
 sys.path.append(str(Path(__file__).resolve().parent.parent / "test"))
-from big_fleet import add_fleet, add_shipper, call, night, server, sql, wait_for
+from big_fleet import add_fleet, night, sql, wait_for
+from rig import running
 
 SEARCHES_PER_DEPOT = int(sys.argv[1])
 COVERED = [f"W{100000 + n}" for n in range(100000) if n // 500 % 5]
 
 
-def halfway(id, method, body=None):
+def halfway(server, ann, id, method, body=None):
     wait_for(f"count(*) >= 40 from mail where search_id = {id}", 60)
     began = time.monotonic()
-    call(method, f"/searches/{id}", body, ann)
+    server.call(method, f"/searches/{id}", body, ann)
     took = time.monotonic() - began
     print(f"{method} halfway through: {took:.1f} s")
     assert took < 5
 
 
-with server():
+with running(1) as [server]:
     add_fleet()
     for name, kg_per_axle, kg_per_meter in [("a", 16000, 5000), ("b2", 18000, 6400), ("c4", 20000, 8000), ("d4", 22500, 8000)]:
-        call("PUT", f"/line-classes/{name}", {"kg_per_axle": kg_per_axle, "kg_per_meter": kg_per_meter})
-    ann, *others = (add_shipper(f"shipper{n}") for n in range(101))
+        server.put_class(name, kg_per_axle, kg_per_meter)
+    ann, *others = (server.add_shipper(f"shipper{n}") for n in range(101))
     for n in range(500 * SEARCHES_PER_DEPOT):
         small = f"depot = 'Depot {n % 500}' and payload_c4 >= 58000 and covered"
-        call("POST", "/searches", {"name": "Small", "filter": small}, others[n % 100])
+        server.add_search(others[n % 100], small)
     print(f"the small searches' night: {night('true', 600):.1f} s")
     assert int(sql("select count(*) from mailed_wagon")) == 40021 * SEARCHES_PER_DEPOT
     sql("set client_min_messages = error; analyze")
 
-    log = open("server.log")
-    log.read()
-    id = call("POST", "/searches", {"name": "Broad", "filter": "covered"}, ann)["id"]
-    took = night(f"id = {id}", 60, lambda: halfway(id, "PUT", {"name": "Renamed", "filter": "covered"}))
+    already_logged = len(server.log())
+    id = server.add_search(ann, "covered")
+    took = night(f"id = {id}", 60, lambda: halfway(server, ann, id, "PUT", {"name": "Renamed", "filter": "covered"}))
     times = [float(at) for at in sql(f"select extract(epoch from written_at) from mail where search_id = {id} order by 1").split()]
     gaps = [later - earlier for earlier, later in zip(times, times[1:])]
     first, last = median(gaps[:10]), median(gaps[-10:])
@@ -52,7 +52,7 @@ with server():
     for when in ["before", "after"]:
         print(f"a night with nothing new, {when} analyze: {night(f'id = {id}', 3):.1f} s")
         sql("set client_min_messages = error; analyze")
-    assert re.findall(r'"(W\d+): ', log.read()) == COVERED  # The log quotes each line.
+    assert re.findall(r'"(W\d+): ', server.log()[already_logged:]) == COVERED  # The log quotes each line.
 
-    id = call("POST", "/searches", {"name": "Broad", "filter": "covered"}, ann)["id"]
-    night(f"id = {id}", 3, lambda: halfway(id, "DELETE"))
+    id = server.add_search(ann, "covered")
+    night(f"id = {id}", 3, lambda: halfway(server, ann, id, "DELETE"))

@@ -1,46 +1,12 @@
 """Helpers for the scripts that time the built server with 100,000 wagons. They need psql."""
-import http.client
-import json
 import os
 import subprocess
 import time
-from contextlib import contextmanager
-
-ADMIN = "the-admin-token-for-this-script"
 
 
 def sql(statements):
     command = ["psql", "-XAtq", "-v", "ON_ERROR_STOP=1", os.environ["DATABASE_URL"]]
     return subprocess.run(command, input=statements, stdout=subprocess.PIPE, text=True, check=True).stdout.strip()
-
-
-def call(method, path, body=None, token=ADMIN):
-    connection = http.client.HTTPConnection("127.0.0.1", int(os.environ["PORT"]), timeout=600)
-    headers = {"authorization": f"Bearer {token}", "content-type": "application/json"}
-    connection.request(method, path, body and json.dumps(body), headers)
-    reply = connection.getresponse()
-    text = reply.read()
-    connection.close()
-    assert reply.status < 300, (method, path, reply.status, text)
-    return json.loads(text or "null")
-
-
-@contextmanager
-def server():
-    """Its mail goes to server.log, and its own night is half a day off."""
-    settings = {
-        "ADMIN_TOKEN": ADMIN,
-        "SMTP": "log",
-        "MAIL_FROM": "wagons@example.com",
-        "MAIL_AT": time.strftime("%H:%M", time.gmtime(time.time() + 12 * 3600)),
-    }
-    with open("server.log", "w") as log, subprocess.Popen(
-            [os.environ["PROGRAM"]], env=os.environ | settings, stdout=subprocess.PIPE, stderr=log) as process:
-        try:
-            assert process.stdout.readline().startswith(b"ready")
-            yield
-        finally:
-            process.kill()
 
 
 def add_fleet():
@@ -49,11 +15,6 @@ def add_fleet():
         insert into wagon (number, tare_kg, axles, length_mm, covered, depot)
         select 'W' || 100000 + n, 18000 + 7 * n % 8001, 4, 14040, n / 500 % 5 > 0, 'Depot ' || n % 500
         from generate_series(0, 99999) n""")
-
-
-def add_shipper(name):
-    id = call("POST", "/shippers", {"name": name, "email": f"{name}@example.com"})["id"]
-    return call("POST", f"/shippers/{id}/token")["token"]
 
 
 def wait_for(condition, seconds):

@@ -9,17 +9,14 @@ import time
 from datetime import date, timedelta
 from urllib.parse import quote
 
-from big_fleet import add_fleet, add_shipper, call, night, server, sql
+from big_fleet import add_fleet, night, sql
+from rig import running
 
 SECONDS = 8
 DAY, OTHER_DAY = (str(date.today() + timedelta(days=n)) for n in [30, 10])
 
 # They find the same wagons, but Postgres expects fewer from each than from the last.
 FILTERS = ["covered", "covered and depot starts_with 'dep'", "covered and depot contains 'depot' and number contains 'w1'"]
-
-
-def add_search(token, filter, day=None):
-    return call("POST", "/searches", {"name": "Grain", "filter": filter, "free_from": day, "free_to": day}, token)["id"]
 
 
 def record_mail(searches, wagons):
@@ -41,55 +38,63 @@ def hire(wagons, day):
         insert into hired_wagon select id, unnest(numbers), day, day from batch""")
 
 
-def no_rows():
+def no_rows(server, bo):
     pass
 
 
-def one_row_each():
-    record_mail(f"search.id = {add_search(bo, 'covered')}", "number = 'W100500'")
+def one_row_each(server, bo):
+    record_mail(f"search.id = {server.add_search(bo, 'covered')}", "number = 'W100500'")
     hire("number = 'W100500'", OTHER_DAY)
 
 
-def many_small_searches_and_other_days():
+def many_small_searches_and_other_days(server, bo):
     for _ in range(200):
-        add_search(bo, "covered")
+        server.add_search(bo, "covered")
     record_mail("true", "number < 'W100080'")
     hire("number < 'W105000'", OTHER_DAY)
 
 
-def quickly(method, path):
+def quickly(server, method, path, token):
     began = time.monotonic()
-    reply = call(method, path, token=ann)
+    reply = server.call(method, path, token=token)
     took = time.monotonic() - began
     assert took < SECONDS, f"{method} {path} took {took:.0f} s"
     return reply
 
 
-with server():
-    for table in ["wagon", "search", "mail", "mailed_wagon", "hire", "hired_wagon"]:
-        sql(f"alter table {table} set (autovacuum_enabled = false)")
-    add_fleet()
-    ann, bo = add_shipper("ann"), add_shipper("bo")
+def check_new_search(server, ann):
+    id = server.add_search(ann, "covered", free_from=DAY, free_to=DAY)
+    pages = [f"/searches/{id}/wagons"] + [
+        f"/wagons?filter={quote(filter)}&free_from={DAY}&free_to={DAY}" for filter in FILTERS]
 
-    for fill in [None, no_rows, one_row_each, many_small_searches_and_other_days]:
-        if fill:
-            fill()
-            sql("vacuum (full, analyze) search, mail, mailed_wagon, hire, hired_wagon; analyze wagon")
-            print(f"analyzed with {fill.__name__}", flush=True)
-        id = add_search(ann, "covered", DAY)
-        pages = [f"/searches/{id}/wagons"] + [
-            f"/wagons?filter={quote(filter)}&free_from={DAY}&free_to={DAY}" for filter in FILTERS]
+    # Postgres may keep a statement's plan once a connection has run it five times.
+    for path in pages * 20:
+        server.call("GET", path, token=ann)
+    hire("covered and number < 'W125000'", DAY)
+    record_mail(f"search.id = {id}", "covered and number >= 'W125000'")
 
-        # Postgres may keep a statement's plan once a connection has run it five times.
-        for path in pages * 20:
-            call("GET", path, token=ann)
-        hire("covered and number < 'W125000'", DAY)
-        record_mail(f"search.id = {id}", "covered and number >= 'W125000'")
+    for path in pages:
+        assert quickly(server, "GET", path, ann)["items"][0]["number"] == "W125500"
+    night(f"id = {id}", SECONDS)
+    assert sql(f"select count(*) from mailed_wagon where search_id = {id}") == "60000"
+    assert len(quickly(server, "GET", f"/searches/{id}/mails", ann)["items"]) == 20
+    quickly(server, "DELETE", f"/searches/{id}", ann)
 
-        for path in pages:
-            assert quickly("GET", path)["items"][0]["number"] == "W125500"
-        night(f"id = {id}", SECONDS)
-        assert sql(f"select count(*) from mailed_wagon where search_id = {id}") == "60000"
-        assert len(quickly("GET", f"/searches/{id}/mails")["items"]) == 20
-        quickly("DELETE", f"/searches/{id}")
-        sql("delete from search; delete from hire")
+
+def main():
+    with running(1) as [server]:
+        for table in ["wagon", "search", "mail", "mailed_wagon", "hire", "hired_wagon"]:
+            sql(f"alter table {table} set (autovacuum_enabled = false)")
+        add_fleet()
+        ann, bo = server.add_shipper("ann"), server.add_shipper("bo")
+
+        for fill in [None, no_rows, one_row_each, many_small_searches_and_other_days]:
+            if fill:
+                fill(server, bo)
+                sql("vacuum (full, analyze) search, mail, mailed_wagon, hire, hired_wagon; analyze wagon")
+                print(f"analyzed with {fill.__name__}", flush=True)
+            check_new_search(server, ann)
+            sql("delete from search; delete from hire")
+
+
+main()
