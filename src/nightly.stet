@@ -132,6 +132,9 @@ fn send(post: Post, owner: Owner, draft: Draft) -> Attempt {
       and offered.text == draft.letter.text
   }
 
+  // It's this draft that's recorded as perhaps sent.
+  claim before deliver(_, whose, which, _) { identical(whose, owner) and which == draft.mail }
+
   // What's settled is this draft, by the relay's answer.
   claim if succeeds {
     result.mail == draft.mail
